@@ -1,5 +1,7 @@
 // Counting the steps between tiles.
-import ./distance_lemmas { has_grown, has_spread, is_surrounded, no_further_back, ripple_reaches }
+import ./distance_lemmas {
+  has_grown, has_spread, is_surrounded, no_further_back, ripple_reaches, unreached_count,
+}
 import ./pond { Pond, Tile }
 
 pub const unreached = -1
@@ -9,6 +11,8 @@ pub const unreached = -1
 pub fn steps_from(pond: Pond, start: Tile) -> List<Int> {
   require pond.has(start)
   claim counts_steps(pond, start, result)
+  claim never panics
+  claim terminates
 
   var steps = List.filled(pond.size(), unreached)
   steps[start] = 0
@@ -19,6 +23,9 @@ pub fn steps_from(pond: Pond, start: Tile) -> List<Int> {
     invariant every tile, count in steps {
       if count == radius { ring.has(tile) }
     }
+
+    invariant radius + ring.size + unreached_count(steps) <= pond.size()
+    decreases pond.size() - radius
 
     ring = spread(pond, ring, radius + 1, edit steps)
     radius += 1
@@ -38,6 +45,7 @@ fn spread(pond: Pond, ring: [Tile], count: Int, edit steps: List<Int>) -> List<T
   proved require every tile in ring { pond.has(tile) }
   claim has_grown(pond, ring, count, old steps, steps, result)
   claim every tile in ring { is_surrounded(pond, steps, tile) }
+  claim never panics
 
   var next = List<Tile>()
   for at, tile in ring {

@@ -49,6 +49,7 @@ pub spec fn has_grown(
   next: [Tile],
 ) -> Bool {
   after.size == before.size
+    and unreached_count(after) + next.size == unreached_count(before)
     and (every tile in next { pond.has(tile) and after[tile] == count })
     and (every tile in 0..after.size {
       if after[tile] != before[tile] {
@@ -57,6 +58,12 @@ pub spec fn has_grown(
           and (any other in pond.neighbors[tile] { ring.has(other) })
       }
     })
+}
+
+pub spec fn unreached_count(steps: [Int]) -> Int {
+  claim result >= 0
+
+  steps.count(count => count == unreached)
 }
 
 pub spec fn is_surrounded(pond: Pond, steps: [Int], tile: Tile) -> Bool {

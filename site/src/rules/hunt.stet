@@ -1,0 +1,98 @@
+// One hunt for the fish: where it hides, what has been asked, and which tiles are still possible.
+import ./distance { steps_from }
+import ./pond { Pond, Tile }
+
+// The answer that a tile gave. A tile gives only one.
+pub data Clue { key tile: Tile, steps: Int }
+
+pub type Hunt {
+  pub readonly pond: Pond,
+  fish: Tile,
+  pub readonly clues: List<Clue>,
+  // For each tile, whether it's highlighted.
+  pub readonly lit: List<Bool>,
+}
+  claim @pond.has(@fish) and @lit.size == @pond.size()
+  // Every answer is true.
+  claim every clue in @clues { @pond.has(clue.tile) and agrees(@pond, clue, @fish) }
+  // The lit tiles are precisely those that agree with every answer.
+  claim every tile, is_lit in @lit {
+    is_lit == (every clue in @clues { agrees(@pond, clue, tile) })
+  }
+  // The light never leads anyone away from the fish, and nobody pays twice for one answer.
+  claim @lit[@fish]
+  claim every later in 0..@clues.size {
+    every earlier in 0..later { @clues[earlier].tile != @clues[later].tile }
+  }
+
+// Whether a fish at `tile` would have given this clue.
+pub spec fn agrees(pond: Pond, clue: Clue, tile: Tile) -> Bool {
+  steps_from(pond, clue.tile)[tile] == clue.steps
+}
+
+pub fn Hunt.new(take pond: Pond, fish: Tile) -> Hunt {
+  require pond.has(fish)
+  claim result.fish == fish and result.clues.is_empty()
+
+  lit = List.filled(pond.size(), true)
+  Hunt { pond, fish, clues: [], lit }
+}
+
+// Asks a tile how far away the fish is. Returns false, and changes nothing, if that tile has been
+// asked already or the fish has been caught.
+pub fn Hunt.ask(edit self, tile: Tile) -> Bool {
+  require @pond.has(tile)
+  claim result == not ((old self).is_won() or (old @clues).any(clue => clue.tile == tile))
+  claim if result {
+    @clues == old @clues + [Clue { tile, steps: steps_from(@pond, tile)[@fish] }]
+  } else {
+    identical(self, old self)
+  }
+
+  claim @fish == old @fish and identical(@pond, old @pond)
+
+  // A tile that has gone dark stays dark.
+  claim every other, is_lit in @lit {
+    if is_lit { (old @lit)[other] }
+  }
+
+  if @is_won() or @clue_at(tile) is not none { return false }
+  steps = steps_from(@pond, tile)
+  answer = steps[@fish]
+  @lit = List.filled_by(@lit.size, other => @lit[other] and steps[other] == answer)
+  @clues.push(Clue { tile, steps: answer })
+  true
+}
+
+pub fn Hunt.clue_at(self, tile: Tile) -> Clue? { @clues.first_where(clue => clue.tile == tile) }
+
+pub fn Hunt.is_won(self) -> Bool {
+  claim result == @clues.any(clue => clue.tile == @fish)
+
+  @clues.any(clue => clue.steps == 0)
+}
+
+// Where the fish is. That's a secret until it has been caught.
+pub fn Hunt.caught_at(self) -> Tile? {
+  claim result == if @is_won() { some(@fish) } else { none }
+  claim if result is some(found) {
+    every tile, is_lit in @lit { is_lit == (tile == found) }
+  }
+
+  if @is_won() { @fish } else { none }
+}
+
+pub fn Hunt.lit_tiles(self) -> List<Tile> {
+  claim every tile: Tile { result.has(tile) == (@pond.has(tile) and @lit[tile]) }
+  claim result.size == @lit.count(is_lit => is_lit)
+
+  var tiles = List<Tile>()
+  for tile, is_lit in @lit {
+    if is_lit { tiles.push(tile) }
+  }
+
+  tiles
+}
+
+// The same hunt, before anything was asked.
+pub fn Hunt.restarted(self) -> Hunt { Hunt(@pond, @fish) }
