@@ -1,0 +1,49 @@
+// Paints the pond whenever something in it changes, and rests otherwise.
+import browser
+import ./game
+import ./geometry/plane
+import ./geometry/tiling { Tiling }
+import ./paint/brush { Brush }
+import ./paint/ground
+
+// The canvas's width in CSS pixels, and in the screen's own.
+var width = 0.0
+var pixels = 0
+
+// Five rings of the bank reach to within a few pixels of the rim.
+live bank_patch = Tiling(game.water.shape(), 5)
+
+pub fn watch_size(canvas: HTMLCanvasElement) {
+  ResizeObserver(_ => measure(canvas)).observe(canvas)
+
+  // Moving to another screen, or zooming, can change the pixels and leave the width alone.
+  window.on_resize(_ => measure(canvas))
+}
+
+fn measure(canvas: HTMLCanvasElement) {
+  @width = canvas.get_bounding_client_rect().width
+  @pixels = (@width * window.device_pixel_ratio).round().to_int_clamped(0, 2400)
+}
+
+task repaint {
+  run while @pixels > 0
+  restart on @width, @pixels, game.hunt
+
+  canvas = document.element("canvas#pond")
+  if canvas.width != @pixels {
+    canvas.width = @pixels
+    canvas.height = @pixels
+  }
+
+  pen = canvas.get_context("2d") else return
+  zoom = F64(@pixels) / @width
+  radius = @width / 2.0
+  pen.set_transform(zoom, 0, 0, zoom, radius * zoom, radius * zoom)
+  pen.clear_rect(-radius, -radius, @width, @width)
+  paint(Brush { pen, lens: plane.unmoved, radius })
+}
+
+fn paint(brush: Brush) {
+  ground.paint_bank(brush, game.tiling, @bank_patch)
+  ground.paint_water(brush, game.tiling, game.hunt.lit)
+}
