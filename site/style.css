@@ -38,7 +38,7 @@ body {
   box-shadow: 0 0 0 2px #020a0d, 0 0 0 5px #3d5550, 0 0 0 6px #020a0d, 0 0 70px #2fc4b826;
 }
 
-.basin canvas { display: block; width: 100%; height: auto; aspect-ratio: 1 }
+.basin canvas { display: block; width: 100%; height: auto; aspect-ratio: 1; border-radius: 50%; touch-action: none; cursor: grab }
 
 @media (max-width: 52rem) {
   .game {

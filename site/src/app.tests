@@ -1,10 +1,25 @@
-import test_tabs { css, open_tab, wait }
+import test_tabs { wait }
+import ./geometry/plane { Point }
+import ./playing { drag, look_at, open_pond, pond }
 
-test "the pond fills the canvas with lit tiles" with test_tabs {
-  tab = open_tab("/")
-  wait(100ms)
-  width = tab.bounding_box(css("canvas")).width
-  middle = tab.color_at(css("canvas"), width * 0.53, width * 0.53)
-  expect middle.g > 160 and middle.b > 160 and middle.r < 130
-  expect tab.color_at(css("canvas"), 2.0, 2.0).a == 0
+with test_tabs
+
+test "the pond fills the canvas with lit tiles" {
+  tab = open_pond()
+  expect look_at(tab, Point { x: 0.1, y: 0.1 }) == :lit
+  expect tab.color_at(pond(), 2.0, 2.0).a == 0
+}
+
+test "dragging brings the bank into view, and stops at the shore" {
+  tab = open_pond()
+  for _ in 0..6 { drag(tab, Point { x: 0.8 }, Point { x: -0.8 }) }
+  expect look_at(tab, Point { x: 0.15, y: 0.25 }) == :moss
+  expect look_at(tab, Point { x: -0.25 }) == :lit
+}
+
+test "the wheel slides the water too" {
+  tab = open_pond()
+  for _ in 0..12 { tab.scroll_by(pond(), 200.0, 0.0) }
+  wait(50ms)
+  expect look_at(tab, Point { x: 0.15, y: 0.25 }) == :moss
 }

@@ -1,10 +1,10 @@
 // Paints the pond whenever something in it changes, and rests otherwise.
 import browser
 import ./game
-import ./geometry/plane
 import ./geometry/tiling { Tiling }
 import ./paint/brush { Brush }
 import ./paint/ground
+import ./viewpoint
 
 // The canvas's width in CSS pixels, and in the screen's own.
 var width = 0.0
@@ -27,7 +27,7 @@ fn measure(canvas: HTMLCanvasElement) {
 
 task repaint {
   run while @pixels > 0
-  restart on @width, @pixels, game.hunt
+  restart on @width, @pixels, game.hunt, viewpoint.camera.lens
 
   canvas = document.element("canvas#pond")
   if canvas.width != @pixels {
@@ -40,7 +40,7 @@ task repaint {
   radius = @width / 2.0
   pen.set_transform(zoom, 0, 0, zoom, radius * zoom, radius * zoom)
   pen.clear_rect(-radius, -radius, @width, @width)
-  paint(Brush { pen, lens: plane.unmoved, radius })
+  paint(Brush { pen, lens: viewpoint.camera.lens, radius })
 }
 
 fn paint(brush: Brush) {

@@ -1,0 +1,34 @@
+// Where the player is looking.
+import ./game
+import ./geometry/camera { Camera }
+import ./geometry/plane { Point }
+import ./rules/pond { Tile }
+
+pub var camera = Camera()
+
+pub fn drag(start: Point, end: Point) { @camera.drag(game.tiling, start, end) }
+
+pub fn fling(velocity: Point) {
+  if not prefers_stillness() { @camera.fling(velocity) }
+}
+
+pub fn stop() { @camera.stop() }
+
+pub fn visit(tile: Tile) { @camera.glide_to(game.tiling.centers[tile]) }
+
+pub fn prefers_stillness() -> Bool { Window.matches_media("(prefers-reduced-motion: reduce)") }
+
+task move_camera {
+  run while @camera.is_moving()
+
+  var last_frame = await Window.next_frame()
+  loop {
+    now = await Window.next_frame()
+
+    // A hidden tab gets no frames, so a long gap counts as a short one. For someone who prefers
+    // stillness, an hour passes, which finishes any glide at once.
+    seconds = if prefers_stillness() { 3600.0 } else { min(now - last_frame, 100.0) / 1000.0 }
+    @camera.advance(game.tiling, seconds)
+    last_frame = now
+  }
+}
