@@ -40,6 +40,39 @@ body {
 
 .basin canvas { display: block; width: 100%; height: auto; aspect-ratio: 1; border-radius: 50%; touch-action: none; cursor: grab }
 
+.panel { grid-area: panel; display: flex; flex-direction: column; gap: 1rem; min-height: 0 }
+
+.standing h2 { font-size: 1.45rem; font-weight: 400 }
+.standing b { color: var(--lit) }
+.standing .gold { color: var(--gold) }
+.standing p { margin-top: 0.25rem; min-height: 2lh; color: var(--muted-foreground) }
+
+.clues { flex: 1; min-height: 5rem; margin: 0; padding: 2px; list-style: none; overflow-y: auto }
+.clues li { margin: 0 }
+
+.clue {
+  display: grid;
+  grid-template-columns: auto 1fr auto;
+  gap: 0.75rem;
+  align-items: center;
+  width: 100%;
+  padding: 0.25rem 0.5rem;
+  border-radius: var(--radius);
+  text-align: start;
+}
+
+.clue:hover { background: #ffffff12 }
+.clue small { color: var(--muted-foreground); font-variant-numeric: tabular-nums }
+
+.clue b {
+  display: grid;
+  place-content: center;
+  width: 1.75rem;
+  height: 1.75rem;
+  border-radius: 50%;
+  color: #1a1030;
+}
+
 @media (max-width: 52rem) {
   .game {
     grid-template: "masthead" "pond" "panel" 1fr / minmax(0, 34rem);

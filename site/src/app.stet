@@ -1,3 +1,4 @@
+import ./panel { Clues, Standing }
 import ./pond_view { PondView }
 
 view Page() {
@@ -6,5 +7,9 @@ view Page() {
       <h1><span class="hot">"Hot"</span> " and " <span class="cold">"Cold"</span> " Forever"</h1>
     </header>
     <PondView/>
+    <div class="panel">
+      <Standing/>
+      <Clues/>
+    </div>
   </main>
 }

@@ -1,6 +1,6 @@
 import test_tabs { wait }
 import ./geometry/plane { Point }
-import ./playing { drag, look_at, open_pond, pond }
+import ./playing { Player, drag, look_at, open_pond, pond }
 
 with test_tabs
 
@@ -22,4 +22,85 @@ test "the wheel slides the water too" {
   for _ in 0..12 { tab.scroll_by(pond(), 200.0, 0.0) }
   wait(50ms)
   expect look_at(tab, Point { x: 0.15, y: 0.25 }) == :moss
+}
+
+// Tile 0 is in the middle. In the pool, tiles 1 to 7 surround it, 8 to 28 surround those, and 29 to
+// 84 are the shore. Tile 1 touches 8 to 11. The page shows each of these numbers plus one.
+test "each answer lights just the tiles that agree with all of them" {
+  player = Player(:pool, 9)
+  expect player.headline() == "85 tiles could hide it"
+  expect player.lit_tiles(85).size == 85
+
+  player.click(0)
+  expect player.news() == "The fish is 2 steps from tile 1."
+  expect player.headline() == "21 tiles could hide it"
+  expect player.lit_tiles(85) == List.filled_by(21, at => at + 8)
+
+  player.click(1)
+  expect player.news() == "Warmer! The fish is 1 step from tile 2."
+  expect player.lit_tiles(85) == [8, 9, 10, 11]
+
+  player.click(11)
+  expect player.news() == "Colder. The fish is 2 steps from tile 12."
+  expect player.lit_tiles(85) == [8, 9]
+
+  player.click(8)
+  expect player.headline() == "1 tile is left. Go and ask it!"
+  expect player.lit_tiles(85) == [9]
+
+  player.click(9)
+  expect player.headline() == "Caught in 5 questions"
+  expect player.clues() == [
+    "2 Hot at tile 1 21 left",
+    "1 Scalding at tile 2 4 left",
+    "2 Hot at tile 12 2 left",
+    "1 Scalding at tile 9 1 left",
+    "0 Caught at tile 10 1 left",
+  ]
+}
+
+test "tiles keep their clues and their light when the water slides" {
+  var player = Player(:pool, 9)
+  player.click(0)
+  player.click(1)
+
+  // Going round a triangle also turns the view, as it wouldn't on flat water.
+  player.drag(Point { x: 0.5 }, Point { y: 0.4 })
+  player.drag(Point { y: 0.5 }, Point { x: -0.3 })
+  player.drag(Point { x: -0.4 }, Point { x: 0.2 })
+  expect player.clues().size == 2
+  expect player.lit_tiles(29) == [8, 9, 10, 11]
+  expect player.look_at(0) == :other and player.look_at(1) == :other and player.look_at(2) == :dark
+
+  player.click(2)
+  expect player.news() == "Colder. The fish is 2 steps from tile 3."
+}
+
+test "asking a tile twice counts once" {
+  player = Player(:pool, 9)
+  player.click(3)
+  player.click(3)
+  expect player.clues().size == 1
+}
+
+test "neither a drag, a right click nor an interrupted touch asks anything" {
+  var player = Player(:pool, 9)
+  player.drag(Point { x: 0.1 }, Point { x: 0.2 })
+  player.tab.right_click(pond())
+  player.tab.finger_down(pond(), 300.0, 300.0)
+  player.tab.cancel_touch()
+  expect player.clues().is_empty()
+  player.tab.tap(pond())
+  expect player.clues().size == 1
+}
+
+test "a clue in the list leads back to its tile, and a click on the way asks nothing" {
+  var player = Player(:pool, 9)
+  player.click(20)
+  player.tab.click("Go to tile 21, which said 4 steps")
+  wait(200ms)
+  player.click(0)
+  player.arrive_at(20)
+  expect player.clues().size == 1
+  expect look_at(player.tab, Point { x: 0.2 }) == :other
 }

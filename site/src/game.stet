@@ -1,7 +1,13 @@
 // The hunt that's under way, and the pond that it's in.
-import ./geometry/waters { Water }
-import ./rules/hunt { Hunt }
+import router
+import ./puzzle { fresh, from_address }
+import ./rules/pond { Tile }
 
-pub var water = Water.pond
+pub var current = from_address(router.query("pond"), router.query("fish")) else fresh(:pond)
+pub live water = @current.water
 pub live tiling = @water.tiling()
-pub var hunt = Hunt(@tiling.pond, Random.below(@tiling.pond.size()))
+pub var hunt = @current.hide_fish(@tiling.pond)
+pub live lit_tiles = @hunt.lit_tiles()
+
+// Returns false if there was nothing to learn by asking.
+pub fn ask(tile: Tile) -> Bool { @hunt.ask(tile) }

@@ -3,6 +3,7 @@ import browser
 import ./game
 import ./geometry/tiling { Tiling }
 import ./paint/brush { Brush }
+import ./paint/clues
 import ./paint/ground
 import ./viewpoint
 
@@ -46,4 +47,5 @@ task repaint {
 fn paint(brush: Brush) {
   ground.paint_bank(brush, game.tiling, @bank_patch)
   ground.paint_water(brush, game.tiling, game.hunt.lit)
+  clues.paint_clues(brush, game.tiling, game.hunt.clues)
 }

@@ -1,6 +1,12 @@
 // Ways for a page test to handle the canvas. Points are in the disk, from -1 to 1 each way.
 import test_tabs { BrowserTab, TestColor, css, open_tab, wait }
+import ./geometry/camera { Camera }
 import ./geometry/plane { Point }
+import ./geometry/tiling { Tiling }
+import ./geometry/waters { Water }
+import ./puzzle { Puzzle }
+import ./rules/hunt { Hunt }
+import ./rules/pond { Tile }
 
 pub fn pond() -> Text { css("canvas") }
 
@@ -37,8 +43,61 @@ pub fn look_at(tab: BrowserTab, point: Point) -> Look {
 }
 
 fn look_of(color: TestColor) -> Look {
-  if color.g > 150 and color.b > 140 and color.g > color.r { return :lit }
+  if color.g > 150 and color.b > 130 and color.g > color.r + 50 { return :lit }
   if color.b < 125 and color.b > color.g and color.g > color.r { return :dark }
   if color.g < 90 and color.g > color.b and color.g > color.r { return :moss }
   :other
 }
+
+// A tab, with a camera of the test's own that's moved as the page's should be. So if a tile isn't
+// where this expects it, the page has lost track of it.
+pub data Player { tab: BrowserTab, tiling: Tiling, camera: Camera }
+
+// Opens the first puzzle whose fish is under this tile.
+pub fn Player.new(water: Water, fish: Tile) -> Player {
+  tiling = water.tiling()
+  var number = 0
+  while not hides_at(Puzzle { water, number }.hide_fish(tiling.pond), fish) { number += 1 }
+  tab = open_tab("/?pond={water.name}&fish={number}")
+  wait(100ms)
+  Player { tab, tiling, camera: Camera() }
+}
+
+fn hides_at(take hunt: Hunt, tile: Tile) -> Bool { hunt.ask(tile) and hunt.is_won() }
+
+pub fn Player.sees(self, tile: Tile) -> Point { @camera.lens.apply(@tiling.centers[tile]) }
+
+pub fn Player.click(self, tile: Tile) {
+  point_at(@tab, @sees(tile))
+  @tab.pointer_down()
+  @tab.pointer_up()
+  wait(50ms)
+}
+
+pub fn Player.drag(edit self, start: Point, end: Point) {
+  drag(@tab, start, end)
+  @camera.drag(@tiling, start, end)
+}
+
+// Waits for the page to glide to a tile.
+pub fn Player.arrive_at(edit self, tile: Tile) {
+  wait(2s)
+  @camera.glide_to(@tiling.centers[tile])
+  @camera.advance(@tiling, 2.0)
+}
+
+// This looks a little to one side of the center, where a number may be.
+pub fn Player.look_at(self, tile: Tile) -> Look {
+  look_at(@tab, @camera.lens.after(@tiling.frames[tile]).apply(plane.outward(0.31, 0.45)))
+}
+
+// The tiles that are drawn lit, of the first `count`.
+pub fn Player.lit_tiles(self, count: Int) -> List<Tile> {
+  List.filled_by(count, tile => tile).filter(tile => @look_at(tile) == :lit)
+}
+
+pub fn Player.headline(self) -> Text { @tab.texts(css(".standing h2")).join("") }
+
+pub fn Player.news(self) -> Text { @tab.texts(css(".standing p")).join(" ") }
+
+pub fn Player.clues(self) -> List<Text> { @tab.texts(css(".clue")) }

@@ -1,12 +1,16 @@
 // The canvas, and what a mouse or a finger does on it.
 import browser
 import extra/gestures
+import ./game
 import ./geometry/plane { Point, origin }
 import ./picture
 import ./viewpoint
 
 var pointers = gestures.Pointers.new()
 var flick = gestures.Flick.new()
+
+// A press on moving water isn't a question, since it may land on a tile that nobody meant.
+var was_moving = false
 
 // Converts pixels from the canvas's corner to a point of the disk.
 fn in_disk(x: F64, y: F64, event: PointerEvent) -> Point {
@@ -17,6 +21,7 @@ fn press(event: PointerEvent) {
   if event.button != 0 { return }
   @pointers.press(event)
   @flick = gestures.Flick.new()
+  @was_moving = viewpoint.camera.is_moving()
   if viewpoint.camera.is_coasting() { viewpoint.stop() }
 }
 
@@ -29,10 +34,16 @@ fn move(event: PointerEvent) {
 
 fn lift(event: PointerEvent) {
   if @pointers.count() == 0 { return }
-  @pointers.lift(event)
-  if @pointers.count() == 0 and @flick.speed(event.time_stamp) is some((x, y)) {
+  if @pointers.lift(event) {
+    tap(in_disk(event.x, event.y, event))
+  } else if @pointers.count() == 0 and @flick.speed(event.time_stamp) is some((x, y)) {
     viewpoint.fling(Point { x, y } * (2000.0 / event.width))
   }
+}
+
+fn tap(point: Point) {
+  if @was_moving { return }
+  if game.tiling.tile_at(viewpoint.camera.under(point)) is some(tile) { _ = game.ask(tile) }
 }
 
 // With Ctrl or Command, the wheel is left to zoom the page.

@@ -15,9 +15,21 @@ pub fn Brush.spot(self, point: Point) -> Spot {
   Spot { x: seen.x * @radius, y: seen.y * @radius, unit: seen.scale() * @radius / 2.0 }
 }
 
-pub fn Brush.circle(self, spot: Spot, radius: F64) {
-  @pen.move_to(spot.x + radius, spot.y)
-  @pen.arc(spot.x, spot.y, radius, 0, tau)
+pub data Circle { x: F64, y: F64, radius: F64 }
+
+// The points at this distance from `center` make a circle on the canvas too, though its middle is
+// a little further from the rim.
+pub fn Brush.circle_around(self, center: Point, distance: F64) -> Circle {
+  seen = @lens.apply(center)
+  reach = (distance / 2.0).tanh()
+  zoom = @radius / (1.0 - reach * reach * seen.square())
+  middle = seen * (1.0 - reach * reach) * zoom
+  Circle { x: middle.x, y: middle.y, radius: reach * seen.scale() * zoom }
+}
+
+pub fn Brush.trace_circle(self, circle: Circle) {
+  @pen.move_to(circle.x + circle.radius, circle.y)
+  @pen.arc(circle.x, circle.y, circle.radius, 0, tau)
 }
 
 pub fn Brush.fill(self, color: Str) {

@@ -72,7 +72,7 @@ fn dark_water(tile: Int) -> Tint {
 fn grain(tile: Int) -> F64 { (F64(tile * tile) * 12.9898).sin() }
 
 // Fills the path. A tile that's large enough catches the light, as glass would.
-pub fn glaze(brush: Brush, spot: Spot, tint: Tint) {
+fn glaze(brush: Brush, spot: Spot, tint: Tint) {
   if spot.unit < 14.0 {
     brush.fill(tint.color())
     return

@@ -2,8 +2,8 @@
 import ./distance { steps_from }
 import ./pond { Pond, Tile }
 
-// The answer that a tile gave. A tile gives only one.
-pub data Clue { key tile: Tile, steps: Int }
+// The answer that a tile gave, and how many tiles that `left` lit. A tile gives only one.
+pub data Clue { key tile: Tile, steps: Int, left: Int }
 
 pub type Hunt {
   pub readonly pond: Pond,
@@ -44,7 +44,9 @@ pub fn Hunt.ask(edit self, tile: Tile) -> Bool {
   require @pond.has(tile)
   claim result == not ((old self).is_won() or (old @clues).any(clue => clue.tile == tile))
   claim if result {
-    @clues == old @clues + [Clue { tile, steps: steps_from(@pond, tile)[@fish] }]
+    @clues
+      == old @clues
+        + [Clue { tile, steps: steps_from(@pond, tile)[@fish], left: @lit.count(is_lit => is_lit) }]
   } else {
     identical(self, old self)
   }
@@ -60,7 +62,7 @@ pub fn Hunt.ask(edit self, tile: Tile) -> Bool {
   steps = steps_from(@pond, tile)
   answer = steps[@fish]
   @lit = List.filled_by(@lit.size, other => @lit[other] and steps[other] == answer)
-  @clues.push(Clue { tile, steps: answer })
+  @clues.push(Clue { tile, steps: answer, left: @lit.count(is_lit => is_lit) })
   true
 }
 

@@ -1,0 +1,45 @@
+// How the hunt stands, and the answers so far.
+import ./game
+import ./heat { heat_of }
+import ./rules/hunt { Clue }
+import ./viewpoint
+import ./wording { in_steps, name_of, news }
+
+pub view Standing() {
+  live count = game.lit_tiles.size
+
+  <section class="standing" role="status">
+    <h2>
+      if game.hunt.is_won() {
+        "Caught in " <b class="gold">{game.hunt.clues.size.with_noun("question", "questions")}</b>
+      } else if @count == 1 {
+        <b>"1 tile"</b> " is left. Go and ask it!"
+      } else {
+        <b>"{@count.with_commas()} tiles"</b> " could hide it"
+      }
+    </h2>
+    <p>{news(game.hunt)}</p>
+  </section>
+}
+
+pub view Clues() {
+  <ol class="clues" aria-label="Your questions" follow={game.hunt.clues.size}>
+    for clue in game.hunt.clues { <li><ClueRow clue={clue}/></li> }
+  </ol>
+}
+
+view ClueRow(clue: Clue) {
+  live heat = heat_of(clue.steps)
+
+  <button
+    class="plain clue"
+    aria-label="Go to {name_of(clue.tile)}, which said {in_steps(clue.steps)}"
+    on.click={viewpoint.visit(clue.tile)}
+  >
+    <b style.background-color="hsl({@heat.hue} {@heat.saturation}% {@heat.lightness}%)">
+      "{clue.steps}"
+    </b>
+    <span>"{@heat.word} " <small>"at {name_of(clue.tile)}"</small></span>
+    <small>"{clue.left.with_commas()} left"</small>
+  </button>
+}

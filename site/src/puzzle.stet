@@ -1,0 +1,25 @@
+// A puzzle is a pond and a number, which between them decide where the fish hides.
+import random
+import ./geometry/waters { Water }
+import ./rules/hunt { Hunt }
+import ./rules/pond { Pond }
+
+pub data Puzzle { water: Water, number: Int }
+
+pub fn fresh(water: Water) -> Puzzle { Puzzle { water, number: Random.below(1_000_000) } }
+
+// Reads the two parts of an address such as "?pond=lake&fish=42".
+pub fn from_address(water: Str?, number: Str?) -> Puzzle? {
+  Puzzle { water: try Water.from_name(try water), number: try (try number).to_int() }
+}
+
+// The number is scrambled, so that an address doesn't give the fish away.
+pub fn Puzzle.hide_fish(self, pond: Pond) -> Hunt {
+  var generator = random.new(@number)
+  Hunt(pond, generator.below(pond.size()))
+}
+
+expect from_address("lake", "42") == Puzzle { water: :lake, number: 42 }
+expect from_address("ocean", "42") is none
+expect from_address("lake", "cod") is none
+expect from_address("lake", none) is none
