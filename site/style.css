@@ -35,7 +35,7 @@ body {
   align-self: center;
   border-radius: 50%;
   background: #0a1512;
-  box-shadow: 0 0 0 2px #020a0d, 0 0 0 5px #3d5550, 0 0 0 6px #020a0d, 0 0 70px #2fc4b826;
+  box-shadow: 0 0 0 1px #020a0d, 0 0 70px #2fc4b826;
 }
 
 .basin canvas { display: block; width: 100%; height: auto; aspect-ratio: 1; border-radius: 50%; touch-action: none; cursor: grab }
@@ -46,6 +46,9 @@ body {
 .standing b { color: var(--lit) }
 .standing .gold { color: var(--gold) }
 .standing p { margin-top: 0.25rem; min-height: 2lh; color: var(--muted-foreground) }
+
+.actions { display: flex; gap: 0.5rem }
+.actions > * { flex: 1 1 auto }
 
 .clues { flex: 1; min-height: 5rem; margin: 0; padding: 2px; list-style: none; overflow-y: auto }
 .clues li { margin: 0 }

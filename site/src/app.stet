@@ -1,4 +1,4 @@
-import ./panel { Clues, Standing }
+import ./panel { Actions, Clues, Standing }
 import ./pond_view { PondView }
 
 view Page() {
@@ -9,6 +9,7 @@ view Page() {
     <PondView/>
     <div class="panel">
       <Standing/>
+      <Actions/>
       <Clues/>
     </div>
   </main>

@@ -104,3 +104,30 @@ test "a clue in the list leads back to its tile, and a click on the way asks not
   expect player.clues().size == 1
   expect look_at(player.tab, Point { x: 0.2 }) == :other
 }
+
+test "a tile that's too small to hit is brought closer, and can then be asked" {
+  var player = Player(:lake, 700)
+  player.click(700)
+  expect player.clues().is_empty()
+  player.arrive_at(700)
+  player.click(700)
+  expect player.headline() == "Caught in 1 question"
+}
+
+test "lamps on the rim point to lit tiles that are too far off to see" {
+  var player = Player(:lake, 700)
+  player.click(1)
+  player.click(9)
+  beside_fish = player.sees(700) * 1.02
+  expect look_at(player.tab, beside_fish) == :lit
+  expect look_at(player.tab, -beside_fish) != :lit
+}
+
+test "Show lit tiles goes to the middle of them" {
+  var player = Player(:pool, 20)
+  player.click(19)
+  player.tab.click("Show lit tiles")
+  player.arrive_at(19)
+  expect player.lit_tiles(29).has(20)
+  expect look_at(player.tab, Point { x: 0.1, y: 0.1 }) == :other
+}

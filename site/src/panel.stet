@@ -1,6 +1,8 @@
 // How the hunt stands, and the answers so far.
+import icons { Icon }
 import ./game
 import ./heat { heat_of }
+import ./moves
 import ./rules/hunt { Clue }
 import ./viewpoint
 import ./wording { in_steps, name_of, news }
@@ -20,6 +22,14 @@ pub view Standing() {
     </h2>
     <p>{news(game.hunt)}</p>
   </section>
+}
+
+pub view Actions() {
+  <div class="actions">
+    <button on.click={moves.show_lit_tiles()}>
+      <Icon name={icons.locate_fixed}/>"Show lit tiles"
+    </button>
+  </div>
 }
 
 pub view Clues() {

@@ -1,15 +1,19 @@
 // Paints the pond whenever something in it changes, and rests otherwise.
 import browser
 import ./game
+import ./geometry/dial { Dial }
 import ./geometry/tiling { Tiling }
 import ./paint/brush { Brush }
 import ./paint/clues
 import ./paint/ground
+import ./paint/rim
 import ./viewpoint
 
 // The canvas's width in CSS pixels, and in the screen's own.
 var width = 0.0
 var pixels = 0
+
+pub live dial = Dial { width: @width }
 
 // Five rings of the bank reach to within a few pixels of the rim.
 live bank_patch = Tiling(game.water.shape(), 5)
@@ -38,14 +42,19 @@ task repaint {
 
   pen = canvas.get_context("2d") else return
   zoom = F64(@pixels) / @width
-  radius = @width / 2.0
-  pen.set_transform(zoom, 0, 0, zoom, radius * zoom, radius * zoom)
-  pen.clear_rect(-radius, -radius, @width, @width)
-  paint(Brush { pen, lens: viewpoint.camera.lens, radius })
+  half = @width / 2.0
+  pen.set_transform(zoom, 0, 0, zoom, half * zoom, half * zoom)
+  pen.clear_rect(-half, -half, @width, @width)
+  pen.line_cap = :round
+  pen.line_join = :round
+  paint(Brush { pen, lens: viewpoint.camera.lens, radius: @dial.radius() })
 }
 
 fn paint(brush: Brush) {
   ground.paint_bank(brush, game.tiling, @bank_patch)
   ground.paint_water(brush, game.tiling, game.hunt.lit)
   clues.paint_clues(brush, game.tiling, game.hunt.clues)
+  rim.paint_rim(brush, @dial.rim())
+  rim.paint_lamps(brush, @dial.rim(), game.tiling, game.lit_tiles)
+  rim.paint_far_clues(brush, @dial.rim(), game.tiling, game.hunt.clues)
 }

@@ -1,11 +1,11 @@
 // Ways for a page test to handle the canvas. Points are in the disk, from -1 to 1 each way.
 import test_tabs { BrowserTab, TestColor, css, open_tab, wait }
 import ./geometry/camera { Camera }
+import ./geometry/dial { Dial }
 import ./geometry/plane { Point }
 import ./geometry/tiling { Tiling }
 import ./geometry/waters { Water }
 import ./puzzle { Puzzle }
-import ./rules/hunt { Hunt }
 import ./rules/pond { Tile }
 
 pub fn pond() -> Text { css("canvas") }
@@ -17,7 +17,8 @@ pub fn open_pond() -> BrowserTab {
 }
 
 pub fn in_pixels(tab: BrowserTab, point: Point) -> Point {
-  (point + 1.0) * (tab.bounding_box(pond()).width / 2.0)
+  width = tab.bounding_box(pond()).width
+  point * Dial { width }.radius() + width / 2.0
 }
 
 pub fn point_at(tab: BrowserTab, point: Point) {
@@ -57,15 +58,13 @@ pub data Player { tab: BrowserTab, tiling: Tiling, camera: Camera }
 pub fn Player.new(water: Water, fish: Tile) -> Player {
   tiling = water.tiling()
   var number = 0
-  while not hides_at(Puzzle { water, number }.hide_fish(tiling.pond), fish) { number += 1 }
+  while Puzzle { water, number }.fish_in(tiling.pond) != fish { number += 1 }
   tab = open_tab("/?pond={water.name}&fish={number}")
   wait(100ms)
   Player { tab, tiling, camera: Camera() }
 }
 
-fn hides_at(take hunt: Hunt, tile: Tile) -> Bool { hunt.ask(tile) and hunt.is_won() }
-
-pub fn Player.sees(self, tile: Tile) -> Point { @camera.lens.apply(@tiling.centers[tile]) }
+pub fn Player.sees(self, tile: Tile) -> Point { @camera.sees(@tiling, tile) }
 
 pub fn Player.click(self, tile: Tile) {
   point_at(@tab, @sees(tile))

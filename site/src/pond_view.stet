@@ -2,7 +2,9 @@
 import browser
 import extra/gestures
 import ./game
+import ./geometry/dial { Tap, Tool }
 import ./geometry/plane { Point, origin }
+import ./moves
 import ./picture
 import ./viewpoint
 
@@ -11,11 +13,6 @@ var flick = gestures.Flick.new()
 
 // A press on moving water isn't a question, since it may land on a tile that nobody meant.
 var was_moving = false
-
-// Converts pixels from the canvas's corner to a point of the disk.
-fn in_disk(x: F64, y: F64, event: PointerEvent) -> Point {
-  Point { x, y } * (2.0 / event.width) - 1.0
-}
 
 fn press(event: PointerEvent) {
   if event.button != 0 { return }
@@ -28,22 +25,24 @@ fn press(event: PointerEvent) {
 fn move(event: PointerEvent) {
   motion = @pointers.move(event) else return
   @flick.add(motion, event.time_stamp)
-  start = in_disk(motion.x - motion.dx, motion.y - motion.dy, event)
-  viewpoint.drag(start, in_disk(motion.x, motion.y, event))
+  start = picture.dial.in_disk(motion.x - motion.dx, motion.y - motion.dy)
+  viewpoint.drag(start, picture.dial.in_disk(motion.x, motion.y))
 }
 
 fn lift(event: PointerEvent) {
   if @pointers.count() == 0 { return }
   if @pointers.lift(event) {
-    tap(in_disk(event.x, event.y, event))
+    if not @was_moving { moves.tap(meaning_of(event)) }
   } else if @pointers.count() == 0 and @flick.speed(event.time_stamp) is some((x, y)) {
-    viewpoint.fling(Point { x, y } * (2000.0 / event.width))
+    viewpoint.fling(Point { x, y } * 1000.0 / picture.dial.radius())
   }
 }
 
-fn tap(point: Point) {
-  if @was_moving { return }
-  if game.tiling.tile_at(viewpoint.camera.under(point)) is some(tile) { _ = game.ask(tile) }
+fn meaning_of(event: PointerEvent) -> Tap {
+  point = picture.dial.in_disk(event.x, event.y)
+  tool = if event.touch { Tool.finger } else { Tool.mouse }
+  landmarks = game.lit_tiles + game.hunt.clues.map(clue => clue.tile)
+  picture.dial.read_tap(game.tiling, viewpoint.camera, point, tool, landmarks)
 }
 
 // With Ctrl or Command, the wheel is left to zoom the page.
@@ -51,7 +50,7 @@ fn roll(event: PointerEvent) {
   if event.ctrl or event.meta { return }
   event.prevent_default()
   motion = gestures.wheel(event)
-  viewpoint.drag(origin, Point { x: motion.dx, y: motion.dy } * (2.0 / event.width))
+  viewpoint.drag(origin, Point { x: motion.dx, y: motion.dy } / picture.dial.radius())
 }
 
 pub view PondView() {

@@ -1,8 +1,7 @@
 // A puzzle is a pond and a number, which between them decide where the fish hides.
 import random
 import ./geometry/waters { Water }
-import ./rules/hunt { Hunt }
-import ./rules/pond { Pond }
+import ./rules/pond { Pond, Tile }
 
 pub data Puzzle { water: Water, number: Int }
 
@@ -14,9 +13,9 @@ pub fn from_address(water: Str?, number: Str?) -> Puzzle? {
 }
 
 // The number is scrambled, so that an address doesn't give the fish away.
-pub fn Puzzle.hide_fish(self, pond: Pond) -> Hunt {
+pub fn Puzzle.fish_in(self, pond: Pond) -> Tile {
   var generator = random.new(@number)
-  Hunt(pond, generator.below(pond.size()))
+  generator.below(pond.size())
 }
 
 expect from_address("lake", "42") == Puzzle { water: :lake, number: 42 }

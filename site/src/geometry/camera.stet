@@ -1,5 +1,6 @@
 // Which part of the pond is in the middle of the disk, and how that's changing. A camera reads a
 // tiling and never edits one, so it can't change which tile is which.
+import ../rules/pond { Tile }
 import ./glide { Glide }
 import ./plane { Isometry, Point, origin }
 import ./tiling { Tiling }
@@ -21,6 +22,9 @@ pub fn Camera.new() -> Camera { Camera { lens: plane.unmoved, movement: :resting
 
 // The point of the pond that's seen at this point of the disk.
 pub fn Camera.under(self, seen: Point) -> Point { @lens.inverse().apply(seen) }
+
+// Where a tile's center is seen in the disk.
+pub fn Camera.sees(self, tiling: Tiling, tile: Tile) -> Point { @lens.apply(tiling.centers[tile]) }
 
 pub fn Camera.middle(self) -> Point { @under(origin) }
 

@@ -98,3 +98,18 @@ pub fn Tiling.tile_at(self, point: Point) -> Tile? {
   // The slack keeps a point on the line between two tiles from belonging to neither.
   if around.all(center => gap <= plane.distance(point, center) + 0.000001) { tile } else { none }
 }
+
+// The tile at the balance point of these ones, which is the best place to see them all from.
+pub fn Tiling.amid(self, tiles: [Tile]) -> Tile {
+  require not tiles.is_empty()
+
+  // Points can be averaged once they're lifted onto the hyperboloid that the disk is a map of.
+  var across = origin, height = 0.0
+  for tile in tiles {
+    center = @centers[tile]
+    across += center * (2.0 / center.scale())
+    height += 2.0 / center.scale() - 1.0
+  }
+
+  @nearest(across / (height + (height * height - across.square()).sqrt()))
+}

@@ -55,3 +55,9 @@ test "there's no tile on the bank, or outside the disk" {
   expect tiling.tile_at(Point { x: 1.0 }) is none
   expect tiling.tile_at(Point { x: 1.0, y: -1.0 }) is none
 }
+
+test "the tile amid a ring is the one that it surrounds" {
+  tiling = Water.lake.tiling()
+  expect tiling.amid(tiling.pond.neighbors[300]) == 300
+  expect tiling.amid([1624]) == 1624
+}

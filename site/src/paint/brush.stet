@@ -4,7 +4,7 @@ import math { tau }
 import ../geometry/plane { Isometry, Point }
 import ../geometry/tiling { Shape }
 
-// `radius` is half of the canvas's width, in CSS pixels, and the pen's origin is in its middle.
+// `radius` is the disk's, in CSS pixels, and the pen's origin is in the middle of it.
 pub data Brush { pen: CanvasRenderingContext2D, lens: Isometry, radius: F64 }
 
 // Where a point of the pond is on the canvas, and how many pixels a unit of distance covers there.

@@ -1,7 +1,7 @@
 // A tile that has been asked carries a lily pad, with its answer and in that answer's color.
 import browser
 import math { tau }
-import ../geometry/plane
+import ../geometry/plane { Point }
 import ../geometry/tiling { Tiling }
 import ../heat { heat_of }
 import ../rules/hunt { Clue }
@@ -23,7 +23,11 @@ pub fn paint_clues(brush: Brush, tiling: Tiling, clues: [Clue]) {
   }
 }
 
-fn paint_pad(brush: Brush, pad: Circle, notch: F64, steps: Int) {
+pub fn is_legible(brush: Brush, center: Point) -> Bool {
+  brush.circle_around(center, pad_radius).radius >= legible_radius
+}
+
+pub fn paint_pad(brush: Brush, pad: Circle, notch: F64, steps: Int) {
   heat = heat_of(steps)
   tint = Tint { hue: heat.hue, saturation: heat.saturation, lightness: heat.lightness }
   cleft = plane.polar(pad.radius * 0.62, notch)

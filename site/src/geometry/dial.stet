@@ -1,0 +1,56 @@
+// How the disk sits on the canvas. A stone rim surrounds it, with marks that point to whatever is
+// too far off to see.
+import ../rules/pond { Tile }
+import ./camera { Camera }
+import ./plane { Point }
+import ./tiling { Tiling }
+
+// Lengths are in CSS pixels.
+pub data Dial { width: F64 }
+
+pub fn Dial.rim(self) -> F64 { (@width * 0.032).clamp(17.0, 26.0) }
+
+pub fn Dial.radius(self) -> F64 { max(@width / 2.0 - @rim(), 1.0) }
+
+// Converts pixels from the canvas's corner to a point of the disk.
+pub fn Dial.in_disk(self, x: F64, y: F64) -> Point { (Point { x, y } - @width / 2.0) / @radius() }
+
+// How many pixels a unit of distance covers, at this point of the disk. A tile is about a unit
+// wide.
+pub fn Dial.unit_at(self, seen: Point) -> F64 { seen.scale() * @radius() / 2.0 }
+
+pub type Tap = ask(Tile) | visit(Tile) | miss
+
+// A tile has to be this many pixels wide to be asked.
+pub table Tool | smallest_target: F64 {
+  mouse        | 10.0
+  finger       | 26.0
+}
+
+// A tap this near to a landmark is taken to mean it.
+const snap_pixels = 22.0
+
+// A question is too dear to spend on a slip, so a tap on something small only brings it closer.
+pub fn Dial.read_tap(
+  self,
+  tiling: Tiling,
+  camera: Camera,
+  point: Point,
+  tool: Tool,
+  landmarks: [Tile],
+) -> Tap {
+  under = tiling.tile_at(camera.under(point))
+  if under is some(tile) {
+    if @unit_at(camera.sees(tiling, tile)) >= tool.smallest_target { return :ask(tile) }
+  }
+
+  target = point.within(1.0)
+  if landmarks.min_by(tile => (camera.sees(tiling, tile) - target).length().ordered_bits())
+      is some(tile) {
+    if (camera.sees(tiling, tile) - target).length() * @radius() <= snap_pixels {
+      return :visit(tile)
+    }
+  }
+
+  :visit(under else return :miss)
+}
