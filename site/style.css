@@ -39,6 +39,7 @@ body {
 }
 
 .basin canvas { display: block; width: 100%; height: auto; aspect-ratio: 1; border-radius: 50%; touch-action: none; cursor: grab }
+.basin canvas.aiming { cursor: pointer }
 
 .panel { grid-area: panel; display: flex; flex-direction: column; gap: 1rem; min-height: 0 }
 
@@ -46,6 +47,17 @@ body {
 .standing b { color: var(--lit) }
 .standing .gold { color: var(--gold) }
 .standing p { margin-top: 0.25rem; min-height: 2lh; color: var(--muted-foreground) }
+
+.forecast { padding: 0.75rem 1rem; border-radius: 14px; background: #0e2229; border: 1px solid #1b363e }
+.forecast header { display: flex; gap: 0.75rem; align-items: center; justify-content: space-between; height: 2.5rem }
+.forecast header button { flex: none; width: 7.5rem; padding-inline: 0; font-variant-numeric: tabular-nums }
+.forecast p { margin: 0; line-height: 1.25 }
+.forecast small { display: block; color: var(--muted-foreground); font-size: 0.75rem }
+
+.bars { display: flex; gap: 3px; justify-content: center; height: 5.75rem; margin: 0.25rem 0; padding: 0 }
+.bars li { display: flex; flex: 0 1 2.25rem; flex-direction: column; justify-content: end; min-width: 0; margin: 0; text-align: center }
+.bars small { margin-inline: -0.5rem; font-size: 0.7rem }
+.bars div { min-height: 2px; border-radius: 3px 3px 0 0 }
 
 .actions { display: flex; gap: 0.5rem }
 .actions > * { flex: 1 1 auto }

@@ -1,3 +1,5 @@
+import ./forecast_view { Forecast }
+import ./game
 import ./panel { Actions, Clues, Standing }
 import ./pond_view { PondView }
 
@@ -9,6 +11,7 @@ view Page() {
     <PondView/>
     <div class="panel">
       <Standing/>
+      if not game.hunt.is_won() { <Forecast/> }
       <Actions/>
       <Clues/>
     </div>

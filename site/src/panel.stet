@@ -1,5 +1,6 @@
 // How the hunt stands, and the answers so far.
 import icons { Icon }
+import ./aim
 import ./game
 import ./heat { heat_of }
 import ./moves
@@ -45,6 +46,8 @@ view ClueRow(clue: Clue) {
     class="plain clue"
     aria-label="Go to {name_of(clue.tile)}, which said {in_steps(clue.steps)}"
     on.click={viewpoint.visit(clue.tile)}
+    on.pointerenter={aim.point(:clue(clue.tile))}
+    on.pointerleave={aim.point(:nothing)}
   >
     <b style.background-color="hsl({@heat.hue} {@heat.saturation}% {@heat.lightness}%)">
       "{clue.steps}"

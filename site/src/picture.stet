@@ -1,11 +1,13 @@
 // Paints the pond whenever something in it changes, and rests otherwise.
 import browser
+import ./aim
 import ./game
 import ./geometry/dial { Dial }
 import ./geometry/tiling { Tiling }
 import ./paint/brush { Brush }
 import ./paint/clues
 import ./paint/ground
+import ./paint/guides
 import ./paint/rim
 import ./viewpoint
 
@@ -32,7 +34,7 @@ fn measure(canvas: HTMLCanvasElement) {
 
 task repaint {
   run while @pixels > 0
-  restart on @width, @pixels, game.hunt, viewpoint.camera.lens
+  restart on @width, @pixels, game.hunt, aim.tile, viewpoint.camera.lens
 
   canvas = document.element("canvas#pond")
   if canvas.width != @pixels {
@@ -53,8 +55,19 @@ task repaint {
 fn paint(brush: Brush) {
   ground.paint_bank(brush, game.tiling, @bank_patch)
   ground.paint_water(brush, game.tiling, game.hunt.lit)
+  if not game.hunt.is_won() { paint_guides(brush) }
   clues.paint_clues(brush, game.tiling, game.hunt.clues)
   rim.paint_rim(brush, @dial.rim())
   rim.paint_lamps(brush, @dial.rim(), game.tiling, game.lit_tiles)
   rim.paint_far_clues(brush, @dial.rim(), game.tiling, game.hunt.clues)
+}
+
+fn paint_guides(brush: Brush) {
+  if aim.clue is some(clue) {
+    guides.outline_tiles(brush, game.tiling, aim.ring, clues.tint_of(clue.steps).color())
+  } else {
+    guides.paint_streams(brush, game.tiling, aim.streams, game.lit_tiles.size)
+  }
+
+  guides.outline_tiles(brush, game.tiling, [aim.tile], "white")
 }

@@ -66,8 +66,10 @@ pub fn Player.new(water: Water, fish: Tile) -> Player {
 
 pub fn Player.sees(self, tile: Tile) -> Point { @camera.sees(@tiling, tile) }
 
+pub fn Player.hover(self, tile: Tile) { point_at(@tab, @sees(tile)) }
+
 pub fn Player.click(self, tile: Tile) {
-  point_at(@tab, @sees(tile))
+  @hover(tile)
   @tab.pointer_down()
   @tab.pointer_up()
   wait(50ms)
@@ -100,3 +102,17 @@ pub fn Player.headline(self) -> Text { @tab.texts(css(".standing h2")).join("") 
 pub fn Player.news(self) -> Text { @tab.texts(css(".standing p")).join(" ") }
 
 pub fn Player.clues(self) -> List<Text> { @tab.texts(css(".clue")) }
+
+// Lines are pale or warm, so they have far more red in them than the water does.
+fn Player.is_marked(self, point: Point) -> Bool {
+  pixels = in_pixels(@tab, @camera.lens.apply(point))
+  @tab.color_at(pond(), pixels.x, pixels.y).r > 90
+}
+
+pub fn Player.is_line_between(self, start: Tile, end: Tile) -> Bool {
+  @is_marked(plane.between(@tiling.centers[start], @tiling.centers[end], 0.4))
+}
+
+pub fn Player.is_outlined(self, tile: Tile) -> Bool {
+  @is_marked(@tiling.frames[tile].apply(plane.outward(@tiling.shape.stride() / 2.0 - 0.03, 0.0)))
+}

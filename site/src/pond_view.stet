@@ -1,6 +1,7 @@
 // The canvas, and what a mouse or a finger does on it.
 import browser
 import extra/gestures
+import ./aim
 import ./game
 import ./geometry/dial { Tap, Tool }
 import ./geometry/plane { Point, origin }
@@ -23,6 +24,7 @@ fn press(event: PointerEvent) {
 }
 
 fn move(event: PointerEvent) {
+  if not event.touch { aim.point(:water(picture.dial.in_disk(event.x, event.y))) }
   motion = @pointers.move(event) else return
   @flick.add(motion, event.time_stamp)
   start = picture.dial.in_disk(motion.x - motion.dx, motion.y - motion.dy)
@@ -57,6 +59,7 @@ pub view PondView() {
   <div class="basin">
     <canvas
       id="pond"
+      class.aiming={aim.hovered is not none}
       role="img"
       aria-label="The pond"
       on.mount={picture.watch_size(element)}
@@ -64,6 +67,7 @@ pub view PondView() {
       on.pointermove={move(event)}
       on.pointerup={lift(event)}
       on.pointercancel={@pointers.cancel(event)}
+      on.pointerleave={aim.point(:nothing)}
       on.wheel={roll(event)}
     ></canvas>
   </div>

@@ -96,8 +96,19 @@ fn Brush.trace_curved(self, outline: Outline, place: Isometry) {
   @pen.close_path()
 }
 
-// Continues the path from `start` to `end`, bending it so that it passes through `middle`.
+// Continues the path from `start` to `end`, bending it as far as `middle`.
 fn Brush.curve_through(self, start: Point, middle: Point, end: Point) {
-  pull = middle * 2.0 - (start + end) / 2.0
+  // Toward the rim, `middle` looks nearer to one end, so only its sideways offset is used.
+  chord = end - start
+  bulge = chord * Point { y: ((middle - start) / chord).y }
+  pull = (start + end) / 2.0 + bulge * 2.0
   @pen.quadratic_curve_to(pull.x, pull.y, end.x, end.y)
+}
+
+// Adds the straightest line between two points of the pond, which looks like an arc.
+pub fn Brush.trace_line(self, start: Point, end: Point) {
+  first = @lens.apply(start) * @radius
+  middle = @lens.apply(plane.between(start, end, 0.5)) * @radius
+  @pen.move_to(first.x, first.y)
+  @curve_through(first, middle, @lens.apply(end) * @radius)
 }

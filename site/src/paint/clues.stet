@@ -23,13 +23,17 @@ pub fn paint_clues(brush: Brush, tiling: Tiling, clues: [Clue]) {
   }
 }
 
+pub fn tint_of(steps: Int) -> Tint {
+  heat = heat_of(steps)
+  Tint { hue: heat.hue, saturation: heat.saturation, lightness: heat.lightness }
+}
+
 pub fn is_legible(brush: Brush, center: Point) -> Bool {
   brush.circle_around(center, pad_radius).radius >= legible_radius
 }
 
 pub fn paint_pad(brush: Brush, pad: Circle, notch: F64, steps: Int) {
-  heat = heat_of(steps)
-  tint = Tint { hue: heat.hue, saturation: heat.saturation, lightness: heat.lightness }
+  tint = tint_of(steps)
   cleft = plane.polar(pad.radius * 0.62, notch)
   brush.pen.begin_path()
   brush.pen.arc(pad.x, pad.y, pad.radius, notch + 0.17, notch + tau - 0.17)

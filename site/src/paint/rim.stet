@@ -9,7 +9,7 @@ import ./brush { Brush, Circle, Spot }
 import ./clues { is_legible, paint_pad }
 
 // A lit tile gets a lamp on the rim once it's narrower than this many pixels.
-const lamp_below = 12.0
+const lamp_below = 10.0
 
 // Lamps are set at fixed angles, so that a thousand tiles needn't be a thousand strokes.
 const lamp_places = 720

@@ -1,0 +1,35 @@
+// The tile that the player is considering, and what asking it could reveal.
+import ./game
+import ./geometry/plane { Point }
+import ./rules/distance { steps_from }
+import ./rules/forecast
+import ./rules/pond { Tile }
+import ./viewpoint
+
+// The mouse is over a point of the disk, over a clue in the list, or neither.
+pub type Pointing = water(Point) | clue(Tile) | nothing
+
+var pointing = Pointing.nothing
+
+pub fn point(at: Pointing) { @pointing = at }
+
+pub live hovered: Tile? = match @pointing {
+  :water(seen) => game.tiling.tile_at(viewpoint.camera.under(seen))
+  :clue(asked) => asked
+  :nothing => none
+}
+
+// Fingers and keys aim by bringing a tile to the middle.
+pub live tile = @hovered else game.tiling.nearest(viewpoint.camera.middle())
+
+pub live clue = game.hunt.clue_at(@tile)
+pub live outcomes = forecast.outcomes(game.hunt.pond, game.lit_tiles, @tile)
+pub live streams = forecast.streams(game.hunt.pond, game.lit_tiles, @tile)
+
+// If the tile has been asked, these are all the tiles that its answer alone would allow.
+pub live ring: List<Tile> = if @clue is some(given) {
+  steps = steps_from(game.hunt.pond, given.tile)
+  List.filled_by(steps.size, other => other).filter(other => steps[other] == given.steps)
+} else {
+  []
+}
