@@ -31,6 +31,7 @@ body {
 .cold { color: #93a9ff }
 
 .basin {
+  position: relative;
   grid-area: pond;
   align-self: center;
   border-radius: 50%;
@@ -40,6 +41,7 @@ body {
 
 .basin canvas { display: block; width: 100%; height: auto; aspect-ratio: 1; border-radius: 50%; touch-action: none; cursor: grab }
 .basin canvas.aiming { cursor: pointer }
+#surface { position: absolute; inset: 0; pointer-events: none }
 
 .panel { grid-area: panel; display: flex; flex-direction: column; gap: 1rem; min-height: 0 }
 
@@ -48,7 +50,7 @@ body {
 .standing .gold { color: var(--gold) }
 .standing p { margin-top: 0.25rem; min-height: 2lh; color: var(--muted-foreground) }
 
-.forecast { padding: 0.75rem 1rem; border-radius: 14px; background: #0e2229; border: 1px solid #1b363e }
+.forecast, .catch { padding: 0.75rem 1rem; border-radius: 14px; background: #0e2229; border: 1px solid #1b363e }
 .forecast header { display: flex; gap: 0.75rem; align-items: center; justify-content: space-between; height: 2.5rem }
 .forecast header button { flex: none; width: 7.5rem; padding-inline: 0; font-variant-numeric: tabular-nums }
 .forecast p { margin: 0; line-height: 1.25 }

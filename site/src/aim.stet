@@ -20,7 +20,7 @@ pub live hovered: Tile? = match @pointing {
 }
 
 // Fingers and keys aim by bringing a tile to the middle.
-pub live tile = @hovered else game.tiling.nearest(viewpoint.camera.middle())
+pub live tile = @hovered else viewpoint.middle_tile
 
 pub live clue = game.hunt.clue_at(@tile)
 pub live outcomes = forecast.outcomes(game.hunt.pond, game.lit_tiles, @tile)

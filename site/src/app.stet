@@ -1,6 +1,6 @@
 import ./forecast_view { Forecast }
 import ./game
-import ./panel { Actions, Clues, Standing }
+import ./panel { Actions, Catch, Clues, Standing }
 import ./pond_view { PondView }
 
 view Page() {
@@ -11,8 +11,12 @@ view Page() {
     <PondView/>
     <div class="panel">
       <Standing/>
-      if not game.hunt.is_won() { <Forecast/> }
-      <Actions/>
+      if game.hunt.is_won() {
+        <Catch/>
+      } else {
+        <Forecast/>
+        <Actions/>
+      }
       <Clues/>
     </div>
   </main>

@@ -1,10 +1,18 @@
 // The things that a player can do, whether by pointer, key or button.
+import ./finale
 import ./game
 import ./geometry/dial { Tap }
 import ./rules/pond { Tile }
 import ./viewpoint
 
-pub fn ask(tile: Tile) { _ = game.ask(tile) }
+pub fn ask(tile: Tile) {
+  if game.ask(tile) and game.hunt.is_won() { finale.celebrate() }
+}
+
+pub fn go_to_clue(tile: Tile) {
+  is_route = game.hunt.is_won() and game.hunt.caught_at() != tile
+  if is_route { finale.swim_from(tile) } else { viewpoint.visit(tile) }
+}
 
 pub fn tap(meaning: Tap) {
   match meaning {

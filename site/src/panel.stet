@@ -1,12 +1,12 @@
 // How the hunt stands, and the answers so far.
 import icons { Icon }
 import ./aim
+import ./finale
 import ./game
 import ./heat { heat_of }
 import ./moves
 import ./rules/hunt { Clue }
-import ./viewpoint
-import ./wording { in_steps, name_of, news }
+import ./wording { in_steps, name_of, news, route_words }
 
 pub view Standing() {
   live count = game.lit_tiles.size
@@ -22,6 +22,13 @@ pub view Standing() {
       }
     </h2>
     <p>{news(game.hunt)}</p>
+  </section>
+}
+
+pub view Catch() {
+  <section class="catch" aria-label="Your catch">
+    <p class="route">{route_words(finale.route)}</p>
+    <button on.click={finale.swim_again()}><Icon name={icons.route}/>"Swim it again"</button>
   </section>
 }
 
@@ -45,7 +52,7 @@ view ClueRow(clue: Clue) {
   <button
     class="plain clue"
     aria-label="Go to {name_of(clue.tile)}, which said {in_steps(clue.steps)}"
-    on.click={viewpoint.visit(clue.tile)}
+    on.click={moves.go_to_clue(clue.tile)}
     on.pointerenter={aim.point(:clue(clue.tile))}
     on.pointerleave={aim.point(:nothing)}
   >

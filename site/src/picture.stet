@@ -1,6 +1,7 @@
 // Paints the pond whenever something in it changes, and rests otherwise.
 import browser
 import ./aim
+import ./finale
 import ./game
 import ./geometry/dial { Dial }
 import ./geometry/tiling { Tiling }
@@ -9,11 +10,12 @@ import ./paint/clues
 import ./paint/ground
 import ./paint/guides
 import ./paint/rim
+import ./paint/trail
 import ./viewpoint
 
 // The canvas's width in CSS pixels, and in the screen's own.
 var width = 0.0
-var pixels = 0
+pub var pixels = 0
 
 pub live dial = Dial { width: @width }
 
@@ -34,28 +36,37 @@ fn measure(canvas: HTMLCanvasElement) {
 
 task repaint {
   run while @pixels > 0
-  restart on @width, @pixels, game.hunt, aim.tile, viewpoint.camera.lens
+  restart on @width, @pixels, game.hunt, aim.tile, finale.route, viewpoint.camera.lens
 
-  canvas = document.element("canvas#pond")
+  paint(wipe(document.element("canvas#pond")) else return)
+}
+
+// Clears a canvas, gives it the right size, and returns a brush for it.
+pub fn wipe(canvas: HTMLCanvasElement) -> Brush? {
   if canvas.width != @pixels {
     canvas.width = @pixels
     canvas.height = @pixels
   }
 
-  pen = canvas.get_context("2d") else return
+  pen = try canvas.get_context("2d")
   zoom = F64(@pixels) / @width
   half = @width / 2.0
   pen.set_transform(zoom, 0, 0, zoom, half * zoom, half * zoom)
   pen.clear_rect(-half, -half, @width, @width)
   pen.line_cap = :round
   pen.line_join = :round
-  paint(Brush { pen, lens: viewpoint.camera.lens, radius: @dial.radius() })
+  Brush { pen, lens: viewpoint.camera.lens, radius: @dial.radius() }
 }
 
 fn paint(brush: Brush) {
   ground.paint_bank(brush, game.tiling, @bank_patch)
   ground.paint_water(brush, game.tiling, game.hunt.lit)
-  if not game.hunt.is_won() { paint_guides(brush) }
+  if game.hunt.is_won() {
+    trail.paint_trail(brush, game.tiling, finale.route)
+  } else {
+    paint_guides(brush)
+  }
+
   clues.paint_clues(brush, game.tiling, game.hunt.clues)
   rim.paint_rim(brush, @dial.rim())
   rim.paint_lamps(brush, @dial.rim(), game.tiling, game.lit_tiles)

@@ -8,7 +8,7 @@ import ./geometry/waters { Water }
 import ./puzzle { Puzzle }
 import ./rules/pond { Tile }
 
-pub fn pond() -> Text { css("canvas") }
+pub fn pond() -> Text { css("#pond") }
 
 pub fn open_pond() -> BrowserTab {
   tab = open_tab("/")
@@ -61,6 +61,7 @@ pub fn Player.new(water: Water, fish: Tile) -> Player {
   while Puzzle { water, number }.fish_in(tiling.pond) != fish { number += 1 }
   tab = open_tab("/?pond={water.name}&fish={number}")
   wait(100ms)
+  tab.set_frame_rate(20)
   Player { tab, tiling, camera: Camera() }
 }
 
@@ -115,4 +116,32 @@ pub fn Player.is_line_between(self, start: Tile, end: Tile) -> Bool {
 
 pub fn Player.is_outlined(self, tile: Tile) -> Bool {
   @is_marked(@tiling.frames[tile].apply(plane.outward(@tiling.shape.stride() / 2.0 - 0.03, 0.0)))
+}
+
+// The fish circles its tile, so this looks all the way round.
+pub fn Player.shows_fish(self, tile: Tile) -> Bool {
+  List.filled_by(8, at => plane.outward(0.29, F64(at) * 0.785)).any(point => {
+    pixels = in_pixels(@tab, @camera.lens.after(@tiling.frames[tile]).apply(point))
+    color = @tab.color_at(css("#surface"), pixels.x, pixels.y)
+    color.r > 240 and color.b < 150 and color.a > 240
+  })
+}
+
+pub fn Player.route_words(self) -> Text { @tab.texts(css(".route")).join("") }
+
+// The tile that the page says is in the middle.
+pub fn Player.middle(self) -> Tile {
+  number = @tab.name_of(pond()).words().list().filter_map(word => word.to_int()).first()
+  (number else panic("the canvas's label names a tile")) - 1
+}
+
+// The tiles that come to the middle during this time.
+pub fn Player.passes_through(self, time: Duration) -> List<Tile> {
+  var passed = List<Tile>()
+  for _ in 0..time.ms() / 100 {
+    if passed.last() != @middle() { passed.push(@middle()) }
+    wait(100ms)
+  }
+
+  passed
 }

@@ -7,7 +7,9 @@ import ./geometry/dial { Tap, Tool }
 import ./geometry/plane { Point, origin }
 import ./moves
 import ./picture
+import ./surface { Surface }
 import ./viewpoint
+import ./wording { name_of }
 
 var pointers = gestures.Pointers.new()
 var flick = gestures.Flick.new()
@@ -61,7 +63,7 @@ pub view PondView() {
       id="pond"
       class.aiming={aim.hovered is not none}
       role="img"
-      aria-label="The pond"
+      aria-label="The pond, with {name_of(viewpoint.middle_tile)} in the middle"
       on.mount={picture.watch_size(element)}
       on.pointerdown={press(event)}
       on.pointermove={move(event)}
@@ -70,5 +72,6 @@ pub view PondView() {
       on.pointerleave={aim.point(:nothing)}
       on.wheel={roll(event)}
     ></canvas>
+    <Surface/>
   </div>
 }

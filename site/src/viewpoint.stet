@@ -5,6 +5,7 @@ import ./geometry/plane { Point }
 import ./rules/pond { Tile }
 
 pub var camera = Camera()
+pub live middle_tile = game.tiling.nearest(@camera.middle())
 
 pub fn drag(start: Point, end: Point) { @camera.drag(game.tiling, start, end) }
 
@@ -15,6 +16,10 @@ pub fn fling(velocity: Point) {
 pub fn stop() { @camera.stop() }
 
 pub fn visit(tile: Tile) { @camera.glide_to(game.tiling.centers[tile]) }
+
+pub fn tour(route: [Tile], pause: F64 = 0.0) {
+  @camera.tour(route.map(tile => game.tiling.centers[tile]), pause)
+}
 
 pub fn prefers_stillness() -> Bool { Window.matches_media("(prefers-reduced-motion: reduce)") }
 

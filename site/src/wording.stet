@@ -22,3 +22,8 @@ pub fn news(hunt: Hunt) -> Text {
 fn trend(before: Int, now: Int) -> Str {
   if now < before { "Warmer!" } else if now > before { "Colder." } else { "No warmer." }
 }
+
+pub fn route_words(route: [Tile]) -> Text {
+  [start, _, ..] = route else return "It was in the very middle of the pond."
+  "The gold route is a shortest one from {name_of(start)}: {in_steps(route.size - 1)}."
+}

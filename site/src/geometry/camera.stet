@@ -48,6 +48,18 @@ pub fn Camera.glide_to(edit self, target: Point) {
   @movement = :gliding([glide.direct(@middle(), target)], 0.0)
 }
 
+// After a pause, goes to the start of a route, and then follows it to its end.
+pub fn Camera.tour(edit self, route: [Point], pause: F64) {
+  start = route.first() else return
+  legs = [
+    glide.rest(@middle(), pause),
+    glide.direct(@middle(), start),
+    glide.rest(start, 0.4),
+    glide.through(route),
+  ]
+  @movement = :gliding(legs, 0.0)
+}
+
 pub fn Camera.advance(edit self, tiling: Tiling, seconds: F64) {
   match copy @movement {
     :resting => return

@@ -1,3 +1,4 @@
+import ../rules/distance { route }
 import ./waters { Water }
 
 type Gesture = drag(i8, i8, i8, i8) | fling(i8, i8) | glide(u8) | wait(u8)
@@ -63,4 +64,20 @@ test "a glide ends exactly on its target, and a fling dies away" {
   for _ in 0..120 { camera.advance(tiling, 1.0 / 60.0) }
   expect not camera.is_moving()
   expect plane.distance(camera.middle(), tiling.centers[1624]) < 0.000001
+}
+
+test "a tour passes over each tile of its route in turn, and no others" (start: u8, end: u8) {
+  tiling = each(Water.pond, Water.marsh).tiling()
+  tiles = route(tiling.pond, Int(start) % 232, Int(end) % 232)
+  var camera = Camera()
+  camera.center_on(tiling.centers[tiles[0]])
+  camera.tour(tiles.map(tile => tiling.centers[tile]), 0.0)
+  var passed = List<Tile>()
+  while camera.is_moving() {
+    camera.advance(tiling, 0.05)
+    tile = tiling.nearest(camera.middle())
+    if passed.last() != tile { passed.push(tile) }
+  }
+
+  expect passed == tiles
 }

@@ -10,7 +10,7 @@ pub fn direct(start: Point, end: Point) -> Glide {
 
 // Where the journey has got to after `elapsed` seconds. It starts and ends gently.
 pub fn Glide.point_at(self, elapsed: F64) -> Point {
-  time = (elapsed / @seconds).clamp(0.0, 1.0)
+  time = if elapsed < @seconds { elapsed / @seconds } else { 1.0 }
   along(@stops, time * time * (3.0 - 2.0 * time) * F64(@stops.size - 1))
 }
 
@@ -31,3 +31,10 @@ pub fn along(stops: [Point], position: F64) -> Point {
   leaving = between(stop, stops[index + 1], fraction / 2.0)
   between(arriving, leaving, fraction)
 }
+
+// Follows a route at a pace that lets each step be counted.
+pub fn through(stops: [Point]) -> Glide {
+  Glide { stops: copy stops, seconds: 0.2 + 0.55 * F64(stops.size - 1) }
+}
+
+pub fn rest(point: Point, seconds: F64) -> Glide { Glide { stops: [point], seconds } }

@@ -15,6 +15,7 @@ const legible_radius = 6.5
 
 pub fn paint_clues(brush: Brush, tiling: Tiling, clues: [Clue]) {
   for clue in clues {
+    if clue.steps == 0 { continue }  // A pad would hide the fish.
     pad = brush.circle_around(tiling.centers[clue.tile], pad_radius)
 
     // The notch is fixed to the tile, so it turns when the water does.
