@@ -25,8 +25,9 @@ body {
   background: none;
 }
 
-.masthead { grid-area: masthead }
-.masthead h1 { font-size: 1.9rem; font-weight: 600; letter-spacing: -0.01em }
+.masthead { grid-area: masthead; display: flex; gap: 0.25rem; align-items: center }
+.masthead button[aria-pressed]:not(:hover) { background: none; color: inherit }
+.masthead h1 { flex: 1; margin: 0; white-space: nowrap; font-size: 1.7rem; font-weight: 600; letter-spacing: -0.01em }
 .hot { color: #ff8a5c }
 .cold { color: #93a9ff }
 

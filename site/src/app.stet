@@ -1,13 +1,13 @@
+import widgets/tooltips
 import ./forecast_view { Forecast }
 import ./game
+import ./masthead { Masthead }
 import ./panel { Actions, Catch, Clues, Standing }
 import ./pond_view { PondView }
 
 view Page() {
   <main class="game dark">
-    <header class="masthead">
-      <h1><span class="hot">"Hot"</span> " and " <span class="cold">"Cold"</span> " Forever"</h1>
-    </header>
+    <Masthead/>
     <PondView/>
     <div class="panel">
       <Standing/>
@@ -19,5 +19,6 @@ view Page() {
       }
       <Clues/>
     </div>
+    <tooltips.Tooltips/>
   </main>
 }

@@ -131,3 +131,11 @@ test "Show lit tiles goes to the middle of them" {
   expect player.lit_tiles(29).has(20)
   expect look_at(player.tab, Point { x: 0.1, y: 0.1 }) == :other
 }
+
+test "the sound stays off after a reload" {
+  tab = open_pond()
+  expect tab.attribute("Sound", "aria-pressed") == "true"
+  tab.click("Sound")
+  tab.reload()
+  expect tab.attribute("Sound", "aria-pressed") == "false"
+}

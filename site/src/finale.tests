@@ -34,8 +34,8 @@ test "the winning route is drawn from the first question to the fish" {
 
 test "the view glides along the route, and comes to rest on the fish" {
   player = win_from_afar()
-  wait(2s)
-  expect player.passes_through(7s).ends_with([18, 4, 0, 1, 9])
+  wait(1s)
+  expect player.passes_through(4s).ends_with([18, 4, 0, 1, 9])
 }
 
 test "after the catch, a clue in the list shows its own route" {

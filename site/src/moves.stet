@@ -3,10 +3,15 @@ import ./finale
 import ./game
 import ./geometry/dial { Tap }
 import ./rules/pond { Tile }
+import ./sound
+import ./surface
 import ./viewpoint
 
 pub fn ask(tile: Tile) {
-  if game.ask(tile) and game.hunt.is_won() { finale.celebrate() }
+  clue = game.ask(tile) else return
+  surface.splash(clue)
+  sound.play_answer(clue.steps)
+  if game.hunt.is_won() { finale.celebrate() }
 }
 
 pub fn go_to_clue(tile: Tile) {

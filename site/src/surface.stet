@@ -3,26 +3,46 @@ import browser
 import ./game
 import ./paint/brush { Brush }
 import ./paint/fish { paint_fish }
+import ./paint/ripple { Ripple, paint_ripple }
 import ./picture
+import ./rules/distance { steps_from }
+import ./rules/hunt { Clue }
 import ./viewpoint
 
 var seconds = 0.0
+var ripple: Ripple? = none
+
+pub fn splash(clue: Clue) {
+  if viewpoint.prefers_stillness() { return }
+  @ripple = Ripple { steps: steps_from(game.hunt.pond, clue.tile), answer: clue.steps }
+}
 
 task keep_time {
-  run while game.hunt.is_won()
+  run while game.hunt.is_won() or @ripple is not none
 
-  if viewpoint.prefers_stillness() { return }
-  loop { @seconds = (await Window.next_frame()) / 1000.0 }
+  var last_frame = await Window.next_frame()
+  loop {
+    now = await Window.next_frame()
+    advance((now - last_frame) / 1000.0)
+    last_frame = now
+  }
+}
+
+fn advance(elapsed: F64) {
+  if not viewpoint.prefers_stillness() { @seconds += elapsed }
+  if edit @ripple is some(spreading) { spreading.age += elapsed }
+  if @ripple?.is_spent() == true { @ripple = none }
 }
 
 task repaint {
   run while picture.pixels > 0
-  restart on picture.dial, picture.pixels, game.hunt, viewpoint.camera.lens, @seconds
+  restart on picture.dial, picture.pixels, game.hunt, viewpoint.camera.lens, @seconds, @ripple
 
   paint(picture.wipe(document.element("canvas#surface")) else return)
 }
 
 fn paint(brush: Brush) {
+  if @ripple is some(ripple) { paint_ripple(brush, game.tiling, ripple) }
   if game.hunt.caught_at() is some(tile) {
     paint_fish(brush, brush.circle_around(game.tiling.centers[tile], 0.55), @seconds)
   }
