@@ -91,6 +91,23 @@ body {
   color: #1a1030;
 }
 
+.ponds { display: flex; gap: 0.25rem }
+
+.ponds button {
+  display: grid;
+  flex: 1;
+  gap: 0;
+  justify-content: center;
+  padding: 0.4rem 0;
+  border: 1px solid transparent;
+  border-radius: var(--radius);
+  color: var(--muted-foreground);
+  text-align: center;
+}
+
+.ponds button:hover { background: #ffffff12 }
+.ponds button[aria-pressed="true"] { border-color: #2b5a60; background: #0e2229; color: var(--lit) }
+
 @media (max-width: 52rem) {
   .game {
     grid-template: "masthead" "pond" "panel" 1fr / minmax(0, 34rem);

@@ -1,8 +1,11 @@
+import widgets/dialog
+import widgets/toasts
 import widgets/tooltips
 import ./forecast_view { Forecast }
 import ./game
 import ./masthead { Masthead }
 import ./panel { Actions, Catch, Clues, Standing }
+import ./pond_picker { PondPicker }
 import ./pond_view { PondView }
 
 view Page() {
@@ -18,7 +21,10 @@ view Page() {
         <Actions/>
       }
       <Clues/>
+      <PondPicker/>
     </div>
+    <dialog.ConfirmDialog/>
+    <toasts.ToastList/>
     <tooltips.Tooltips/>
   </main>
 }

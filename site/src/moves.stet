@@ -1,7 +1,13 @@
 // The things that a player can do, whether by pointer, key or button.
+import browser
+import widgets/dialog
+import widgets/toasts
+import ./aim
 import ./finale
 import ./game
 import ./geometry/dial { Tap }
+import ./geometry/waters { Water }
+import ./puzzle
 import ./rules/pond { Tile }
 import ./sound
 import ./surface
@@ -28,3 +34,36 @@ pub fn tap(meaning: Tap) {
 }
 
 pub fn show_lit_tiles() { viewpoint.visit(game.tiling.amid(game.lit_tiles)) }
+
+pub action new_fish(water: Water) {
+  skip if running
+
+  if not game.hunt.clues.is_empty() and not game.hunt.is_won() {
+    is_sure = await dialog.confirm(
+      "Let this fish go?",
+      detail: "Your clues will go with it.",
+      accept: "Hide a new fish",
+      decline: "Keep looking",
+    )
+    if not is_sure { return }
+  }
+
+  // These all refer to tiles of the old pond.
+  aim.point(:nothing)
+  finale.reset()
+  surface.reset()
+  viewpoint.reset()
+  game.begin(puzzle.fresh(water))
+}
+
+pub action copy_challenge() {
+  skip if running
+
+  link = "{window.location.origin}{window.location.pathname}{game.current.query()}"
+  count = game.hunt.clues.size.with_noun("question", "questions")
+  if await Clipboard.write("I caught this fish in {count}. Can you do better? {link}") {
+    toasts.show("Copied a link to this same fish.", kind: :success)
+  } else {
+    toasts.show("This browser wouldn't copy the link, which is {link}", duration: 0s)
+  }
+}

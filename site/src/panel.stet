@@ -28,8 +28,14 @@ pub view Standing() {
 pub view Catch() {
   <section class="catch" aria-label="Your catch">
     <p class="route">{route_words(finale.route)}</p>
-    <button on.click={finale.swim_again()}><Icon name={icons.route}/>"Swim it again"</button>
+    <button class="primary" on.click={moves.new_fish(game.water)}>
+      <Icon name={icons.fish}/>"Next fish"
+    </button>
   </section>
+  <div class="actions">
+    <button on.click={finale.swim_again()}><Icon name={icons.route}/>"Swim it again"</button>
+    <button on.click={moves.copy_challenge()}><Icon name={icons.link}/>"Challenge a friend"</button>
+  </div>
 }
 
 pub view Actions() {

@@ -1,9 +1,11 @@
 // A puzzle is a pond and a number, which between them decide where the fish hides.
+import json { Json }
 import random
 import ./geometry/waters { Water }
 import ./rules/pond { Pond, Tile }
 
 pub data Puzzle { water: Water, number: Int }
+pub Puzzle is Json
 
 pub fn fresh(water: Water) -> Puzzle { Puzzle { water, number: Random.below(1_000_000) } }
 
@@ -11,6 +13,8 @@ pub fn fresh(water: Water) -> Puzzle { Puzzle { water, number: Random.below(1_00
 pub fn from_address(water: Str?, number: Str?) -> Puzzle? {
   Puzzle { water: try Water.from_name(try water), number: try (try number).to_int() }
 }
+
+pub fn Puzzle.query(self) -> Text { "?pond={@water.name}&fish={@number}" }
 
 // The number is scrambled, so that an address doesn't give the fish away.
 pub fn Puzzle.fish_in(self, pond: Pond) -> Tile {

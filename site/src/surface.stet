@@ -17,6 +17,8 @@ pub fn splash(clue: Clue) {
   @ripple = Ripple { steps: steps_from(game.hunt.pond, clue.tile), answer: clue.steps }
 }
 
+pub fn reset() { @ripple = none }
+
 task keep_time {
   run while game.hunt.is_won() or @ripple is not none
 

@@ -15,6 +15,8 @@ pub fn fling(velocity: Point) {
 
 pub fn stop() { @camera.stop() }
 
+pub fn reset() { @camera = Camera() }
+
 pub fn visit(tile: Tile) { @camera.glide_to(game.tiling.centers[tile]) }
 
 pub fn tour(route: [Tile], pause: F64 = 0.0) {

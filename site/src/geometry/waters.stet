@@ -1,13 +1,18 @@
 // The ponds that there are to choose from.
+import json { Json }
 import ./tiling { Shape, Tiling }
 
-pub table Water | title: Str | sides: Int | meeting: Int | rings: Int {
-  pool          | "Pool"     | 7          | 3            | 3
-  pond          | "Pond"     | 7          | 3            | 4
-  marsh         | "Marsh"    | 5          | 4            | 5
-  lake          | "Lake"     | 7          | 3            | 6
+pub table Water | title: Str | sides: Int | meeting: Int | rings: Int | tiles: Int {
+  pool          | "Pool"     | 7          | 3            | 3          | 85
+  pond          | "Pond"     | 7          | 3            | 4          | 232
+  marsh         | "Marsh"    | 5          | 4            | 5          | 441
+  lake          | "Lake"     | 7          | 3            | 6          | 1625
 }
+
+pub Water is Json
 
 pub fn Water.shape(self) -> Shape { Shape { sides: @sides, meeting: @meeting } }
 
 pub fn Water.tiling(self) -> Tiling { Tiling(@shape(), @rings) }
+
+expect Water.all.all(water => water.tiling().pond.size() == water.tiles)

@@ -1,0 +1,77 @@
+import test_tabs { css, open_blank_tab, open_tab, wait }
+import ./playing { Player }
+
+with test_tabs
+
+test "a reload keeps the fish and the clues" {
+  player = Player(:pool, 9)
+  player.click(0)
+  player.click(1)
+  player.tab.reload()
+  wait(100ms)
+  expect player.clues() == ["2 Hot at tile 1 21 left", "1 Scalding at tile 2 4 left"]
+  expect player.lit_tiles(29) == [8, 9, 10, 11]
+  player.click(9)
+  player.tab.reload()
+  expect player.headline() == "Caught in 3 questions"
+  expect player.route_words() == "The gold route is a shortest one from tile 1: 2 steps."
+}
+
+test "leaving a hunt half done has to be confirmed" {
+  player = Player(:pool, 9)
+  player.click(0)
+  player.tab.click("Lake")
+  player.tab.click("Keep looking")
+  expect player.headline() == "21 tiles could hide it"
+  player.tab.click("Lake")
+  player.tab.click("Hide a new fish")
+  expect player.headline() == "1,625 tiles could hide it" and player.clues().is_empty()
+
+  // The link that this began with doesn't come back.
+  player.tab.reload()
+  expect player.headline() == "1,625 tiles could hide it"
+}
+
+test "a new fish in a smaller pond, in the middle of the winning glide, starts afresh" {
+  var player = Player(:lake, 700)
+  player.click(700)
+  player.arrive_at(700)
+  player.click(701)
+  player.click(700)
+  wait(1500ms)
+  player.tab.click("Pool")
+  expect player.headline() == "85 tiles could hide it"
+  expect player.passes_through(1s) == [0]
+}
+
+test "the next fish is in the same pond" {
+  player = Player(:marsh, 0)
+  player.click(0)
+  expect player.route_words() == "It was in the very middle of the pond."
+  player.tab.click("Next fish")
+  expect player.headline() == "441 tiles could hide it"
+  expect not player.shows_fish(0)
+}
+
+test "a challenge's link hides the same fish in a friend's browser" {
+  player = Player(:pool, 9)
+  player.click(0)
+  player.click(9)
+  player.tab.click("Challenge a friend")
+  (words, some(query)) = (player.tab.copied() else "").cut_last('?') else panic("it has a link")
+  expect words.starts_with("I caught this fish in 2 questions. Can you do better? http")
+
+  friend = Player { ..player, tab: open_tab("/?{query}", browser: "friend") }
+  wait(100ms)
+  friend.click(9)
+  expect friend.headline() == "Caught in 1 question"
+}
+
+test "a broken link or a damaged save still gives a game" {
+  expect open_tab("/?pond=sea&fish=x").texts(css(".standing h2")) == ["232 tiles could hide it"]
+
+  tab = open_blank_tab()
+  tab.store(:tab, "hunt", `{"puzzle":{"water":"pool","number":1},"asked":[-1,0,0,5000]}`)
+  tab.visit("/")
+  expect tab.count(css(".clue")) == 1
+}
