@@ -62,6 +62,14 @@ body {
 .bars small { margin-inline: -0.5rem; font-size: 0.7rem }
 .bars div { min-height: 2px; border-radius: 3px 3px 0 0 }
 
+.catch { display: grid; gap: 0.6rem }
+.catch > * { margin: 0 }
+.catch dl { display: grid; grid-template-columns: 3rem 1fr; gap: 0.35rem; align-items: center }
+.catch dd { display: flex; flex-wrap: wrap; gap: 0.2rem; margin: 0 }
+.catch .pad { width: 1.5rem; height: 1.5rem; font-size: 0.8rem }
+.route, .score { color: var(--muted-foreground); font-size: 0.8rem }
+.score { margin: 0 0 -0.5rem; text-align: center }
+
 .actions { display: flex; gap: 0.5rem }
 .actions > * { flex: 1 1 auto }
 
@@ -82,7 +90,7 @@ body {
 .clue:hover { background: #ffffff12 }
 .clue small { color: var(--muted-foreground); font-variant-numeric: tabular-nums }
 
-.clue b {
+.pad {
   display: grid;
   place-content: center;
   width: 1.75rem;

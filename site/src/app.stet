@@ -1,12 +1,15 @@
 import widgets/dialog
 import widgets/toasts
 import widgets/tooltips
+import ./catch_view { CatchView }
 import ./forecast_view { Forecast }
 import ./game
 import ./masthead { Masthead }
-import ./panel { Actions, Catch, Clues, Standing }
+import ./panel { Actions, Clues, Standing }
 import ./pond_picker { PondPicker }
 import ./pond_view { PondView }
+import ./rivalry
+import ./wording { score_words }
 
 view Page() {
   <main class="game dark">
@@ -15,12 +18,13 @@ view Page() {
     <div class="panel">
       <Standing/>
       if game.hunt.is_won() {
-        <Catch/>
+        <CatchView/>
       } else {
         <Forecast/>
         <Actions/>
       }
       <Clues/>
+      <p class="score">{score_words(rivalry.book, game.water)}</p>
       <PondPicker/>
     </div>
     <dialog.ConfirmDialog/>

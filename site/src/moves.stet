@@ -8,6 +8,8 @@ import ./game
 import ./geometry/dial { Tap }
 import ./geometry/waters { Water }
 import ./puzzle
+import ./rivalry
+import ./rules/heron
 import ./rules/pond { Tile }
 import ./sound
 import ./surface
@@ -17,7 +19,10 @@ pub fn ask(tile: Tile) {
   clue = game.ask(tile) else return
   surface.splash(clue)
   sound.play_answer(clue.steps)
-  if game.hunt.is_won() { finale.celebrate() }
+  if game.hunt.is_won() {
+    rivalry.record_catch()
+    finale.celebrate()
+  }
 }
 
 pub fn go_to_clue(tile: Tile) {
@@ -34,6 +39,10 @@ pub fn tap(meaning: Tap) {
 }
 
 pub fn show_lit_tiles() { viewpoint.visit(game.tiling.amid(game.lit_tiles)) }
+
+pub fn show_hint() {
+  viewpoint.visit(heron.choice(game.hunt.pond, game.lit_tiles))
+}
 
 pub action new_fish(water: Water) {
   skip if running

@@ -1,12 +1,11 @@
 // How the hunt stands, and the answers so far.
 import icons { Icon }
 import ./aim
-import ./finale
 import ./game
 import ./heat { heat_of }
 import ./moves
 import ./rules/hunt { Clue }
-import ./wording { in_steps, name_of, news, route_words }
+import ./wording { in_steps, name_of, news }
 
 pub view Standing() {
   live count = game.lit_tiles.size
@@ -25,24 +24,12 @@ pub view Standing() {
   </section>
 }
 
-pub view Catch() {
-  <section class="catch" aria-label="Your catch">
-    <p class="route">{route_words(finale.route)}</p>
-    <button class="primary" on.click={moves.new_fish(game.water)}>
-      <Icon name={icons.fish}/>"Next fish"
-    </button>
-  </section>
-  <div class="actions">
-    <button on.click={finale.swim_again()}><Icon name={icons.route}/>"Swim it again"</button>
-    <button on.click={moves.copy_challenge()}><Icon name={icons.link}/>"Challenge a friend"</button>
-  </div>
-}
-
 pub view Actions() {
   <div class="actions">
     <button on.click={moves.show_lit_tiles()}>
       <Icon name={icons.locate_fixed}/>"Show lit tiles"
     </button>
+    <button on.click={moves.show_hint()}><Icon name={icons.bird}/>"Heron's hint"</button>
   </div>
 }
 
@@ -53,8 +40,6 @@ pub view Clues() {
 }
 
 view ClueRow(clue: Clue) {
-  live heat = heat_of(clue.steps)
-
   <button
     class="plain clue"
     aria-label="Go to {name_of(clue.tile)}, which said {in_steps(clue.steps)}"
@@ -62,10 +47,16 @@ view ClueRow(clue: Clue) {
     on.pointerenter={aim.point(:clue(clue.tile))}
     on.pointerleave={aim.point(:nothing)}
   >
-    <b style.background-color="hsl({@heat.hue} {@heat.saturation}% {@heat.lightness}%)">
-      "{clue.steps}"
-    </b>
-    <span>"{@heat.word} " <small>"at {name_of(clue.tile)}"</small></span>
+    <Pad steps={clue.steps}/>
+    <span>"{heat_of(clue.steps).word} " <small>"at {name_of(clue.tile)}"</small></span>
     <small>"{clue.left.with_commas()} left"</small>
   </button>
+}
+
+pub view Pad(steps: Int) {
+  live heat = heat_of(steps)
+
+  <b class="pad" style.background-color="hsl({@heat.hue} {@heat.saturation}% {@heat.lightness}%)">
+    "{steps}"
+  </b>
 }

@@ -1,4 +1,7 @@
 // What the page says about a hunt.
+import ./geometry/waters { Water }
+import ./logbook { Catch, Logbook, Verdict }
+import ./puzzle { Puzzle }
 import ./rules/hunt { Hunt }
 import ./rules/pond { Tile }
 
@@ -26,4 +29,25 @@ fn trend(before: Int, now: Int) -> Str {
 pub fn route_words(route: [Tile]) -> Text {
   [start, _, ..] = route else return "It was in the very middle of the pond."
   "The gold route is a shortest one from {name_of(start)}: {in_steps(route.size - 1)}."
+}
+
+pub fn verdict_words(entry: Catch) -> Text {
+  match entry.verdict() {
+    :won => "You beat the heron, {entry.player} to {entry.heron}!"
+    :tied => "You tied with the heron, at {entry.heron} each."
+    :lost => "The heron wins, {entry.heron} to {entry.player}."
+  }
+}
+
+expect verdict_words(Catch { puzzle: Puzzle { water: :pool, number: 1 }, player: 3, heron: 5 })
+  == "You beat the heron, 3 to 5!"
+
+pub fn score_words(book: Logbook, water: Water) -> Text {
+  if book.catches.is_empty() {
+    return "A heron is after the same fish. Catch it in fewer questions."
+  }
+
+  tally = Verdict.all.map(verdict => "{book.count(verdict)} {verdict.name}").join(", ")
+  best = book.best(water).map(count => " Best here: {count}.") else ""
+  "Against the heron: {tally}.{best}"
 }
