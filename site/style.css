@@ -116,6 +116,10 @@ body {
 .ponds button:hover { background: #ffffff12 }
 .ponds button[aria-pressed="true"] { border-color: #2b5a60; background: #0e2229; color: var(--lit) }
 
+.help { width: 38rem; max-width: calc(100vw - 1.5rem) }
+.help h3 { color: var(--lit) }
+.help .shortcuts { columns: 13rem }
+
 @media (max-width: 52rem) {
   .game {
     grid-template: "masthead" "pond" "panel" 1fr / minmax(0, 34rem);

@@ -20,7 +20,7 @@ pub live hovered: Tile? = match @pointing {
 }
 
 // Fingers and keys aim by bringing a tile to the middle.
-pub live tile = @hovered else viewpoint.middle_tile
+pub live tile = @hovered else viewpoint.destination
 
 pub live clue = game.hunt.clue_at(@tile)
 pub live outcomes = forecast.outcomes(game.hunt.pond, game.lit_tiles, @tile)

@@ -4,6 +4,7 @@ import widgets/tooltips
 import ./catch_view { CatchView }
 import ./forecast_view { Forecast }
 import ./game
+import ./keys
 import ./masthead { Masthead }
 import ./panel { Actions, Clues, Standing }
 import ./pond_picker { PondPicker }
@@ -12,7 +13,7 @@ import ./rivalry
 import ./wording { score_words }
 
 view Page() {
-  <main class="game dark">
+  <main class="game dark" on.keydown={keys.press(event)}>
     <Masthead/>
     <PondView/>
     <div class="panel">

@@ -62,7 +62,8 @@ pub view PondView() {
     <canvas
       id="pond"
       class.aiming={aim.hovered is not none}
-      role="img"
+      role="application"
+      tabindex="0"
       aria-label="The pond, with {name_of(viewpoint.middle_tile)} in the middle"
       on.mount={picture.watch_size(element)}
       on.pointerdown={press(event)}
@@ -70,6 +71,8 @@ pub view PondView() {
       on.pointerup={lift(event)}
       on.pointercancel={@pointers.cancel(event)}
       on.pointerleave={aim.point(:nothing)}
+      on.keydown.enter={moves.ask(aim.tile)}
+      on.keydown.space.prevent={moves.ask(aim.tile)}
       on.wheel={roll(event)}
     ></canvas>
     <Surface/>

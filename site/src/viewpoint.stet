@@ -7,6 +7,9 @@ import ./rules/pond { Tile }
 pub var camera = Camera()
 pub live middle_tile = game.tiling.nearest(@camera.middle())
 
+// The tile that the view is at, or is gliding to.
+pub live destination = game.tiling.nearest(@camera.destination())
+
 pub fn drag(start: Point, end: Point) { @camera.drag(game.tiling, start, end) }
 
 pub fn fling(velocity: Point) {
@@ -14,6 +17,8 @@ pub fn fling(velocity: Point) {
 }
 
 pub fn stop() { @camera.stop() }
+
+pub fn step(direction: Point) { @camera.step(game.tiling, direction) }
 
 pub fn reset() { @camera = Camera() }
 

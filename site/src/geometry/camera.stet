@@ -13,6 +13,9 @@ const fastest_coast = 3.5
 const slowest_coast = 0.02
 const friction = 4.5
 
+// A step may be this many radians off the direction that was asked for.
+const widest_step = 1.3
+
 type Movement = resting | coasting(velocity: Point) | gliding(legs: List<Glide>, elapsed: F64)
 
 // `lens` takes a point of the pond to where it's seen in the disk.
@@ -58,6 +61,28 @@ pub fn Camera.tour(edit self, route: [Point], pause: F64) {
     glide.through(route),
   ]
   @movement = :gliding(legs, 0.0)
+}
+
+// Where the middle will be once the present glide is over.
+pub fn Camera.destination(self) -> Point {
+  :gliding([.., last], _) = @movement else return @middle()
+  last.point_at(last.seconds)
+}
+
+// Glides to the neighbor that lies most nearly in this direction, unless the bank is that way.
+pub fn Camera.step(edit self, tiling: Tiling, direction: Point) {
+  here = tiling.nearest(@destination())
+  recentered = plane.shift(-@sees(tiling, here)).after(@lens)
+  var best = here, least_turn = widest_step
+  for other in tiling.pond.neighbors[here] {
+    turn = (recentered.apply(tiling.centers[other]) / direction).angle().abs()
+    if turn < least_turn {
+      best = other
+      least_turn = turn
+    }
+  }
+
+  @glide_to(tiling.centers[best])
 }
 
 pub fn Camera.advance(edit self, tiling: Tiling, seconds: F64) {

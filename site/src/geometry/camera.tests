@@ -81,3 +81,12 @@ test "a tour passes over each tile of its route in turn, and no others" (start: 
 
   expect passed == tiles
 }
+
+test "a step goes to a neighbor on that side" {
+  tiling = each(Water.pool, Water.marsh).tiling()
+  direction = each(seen(100, 0), seen(0, 100), seen(-100, 0), seen(0, -100))
+  var camera = Camera()
+  camera.step(tiling, direction)
+  expect tiling.pond.neighbors[0].has(tiling.nearest(camera.destination()))
+  expect (camera.destination() / direction).angle().abs() < 0.63
+}

@@ -1,0 +1,30 @@
+// How to play.
+import widgets/dialog
+import widgets/shortcuts
+import ./keys
+
+pub view Help(on.close) {
+  <dialog.Dialog class="help" aria-label="How to play" on.close={on.close()}>
+    <h2>"How to play"</h2>
+    <p>
+      "A golden fish hides under one tile. Ask any tile, and it says how many steps away the fish "
+      "is, where a step crosses one edge and stays in the water. Ask the fish's own tile to catch it."
+    </p>
+    <h3>"Follow the light"</h3>
+    <p>
+      "The lit tiles are exactly those that agree with every answer. Drag the water to reach them. "
+      "Lamps on the rim point to the ones that are too far off to see, and you can tap a lamp to go "
+      "there."
+    </p>
+    <h3>"Why triangulating fails"</h3>
+    <p>
+      "Every tile is really the same size. The pond is a hyperbolic plane, where each ring has over "
+      "twice the tiles of the last, so most of the pond is shore. From far away, the routes to the "
+      "lit tiles all share one trunk, and every distant tile tells you much the same thing. Watch "
+      "the pale lines, and ask where they branch into routes of different lengths."
+    </p>
+    <h3>"Keys"</h3>
+    <shortcuts.Sheet commands={keys.commands}/>
+    <button class="primary" on.click={on.close()}>"Back to the pond"</button>
+  </dialog.Dialog>
+}
