@@ -6,14 +6,15 @@
   --radius: 10px;
   --font-heading: "Iowan Old Style", "Palatino Linotype", Palatino, Georgia, serif;
   --night: #06141a;
+  --slate: #0e2229;
+  --slate-edge: #1f3f48;
   --lit: #4fd8cf;
   --gold: #ffc94a;
 }
 
-body {
-  background: radial-gradient(circle at 35% 50%, #0d2a30, var(--night) 70%) fixed var(--night);
-}
+html, body { background: var(--night) }
 
+/* The pond is as large as the window allows, with the panel beside it. */
 .game {
   --pond-width: min(100dvh - 3rem, 100vw - 29rem);
   display: grid;
@@ -22,14 +23,17 @@ body {
   justify-content: center;
   height: 100dvh;
   padding: 1.5rem;
-  background: none;
+  overflow-x: clip;
+  background: radial-gradient(circle at 35% 50%, #0d2a30, var(--night) 70%);
 }
 
 .masthead { grid-area: masthead; display: flex; gap: 0.25rem; align-items: center }
-.masthead button[aria-pressed]:not(:hover) { background: none; color: inherit }
-.masthead h1 { flex: 1; margin: 0; white-space: nowrap; font-size: 1.7rem; font-weight: 600; letter-spacing: -0.01em }
+.masthead h1 { flex: 1; margin: 0; font-size: 1.7rem; font-weight: 600; letter-spacing: -0.01em }
+.masthead button:not(:hover) { background: none; color: var(--muted-foreground) }
 .hot { color: #ff8a5c }
 .cold { color: #93a9ff }
+
+/* The pond */
 
 .basin {
   position: relative;
@@ -40,41 +44,71 @@ body {
   box-shadow: 0 0 0 1px #020a0d, 0 0 70px #2fc4b826;
 }
 
-.basin canvas { display: block; width: 100%; height: auto; aspect-ratio: 1; border-radius: 50%; touch-action: none; cursor: grab }
-.basin canvas.aiming { cursor: pointer }
+.basin canvas { display: block; width: 100%; height: auto; aspect-ratio: 1; border-radius: 50% }
+#pond { touch-action: none; cursor: grab; -webkit-tap-highlight-color: transparent }
+#pond.aiming { cursor: pointer }
 #surface { position: absolute; inset: 0; pointer-events: none }
 
-.panel { grid-area: panel; display: flex; flex-direction: column; gap: 1rem; min-height: 0 }
+/* The panel. Its padding leaves room for focus rings when it has to scroll. */
+
+.panel {
+  grid-area: panel;
+  display: flex;
+  flex-direction: column;
+  gap: 0.75rem;
+  min-height: 0;
+  margin: -4px;
+  padding: 4px;
+  overflow-y: auto;
+}
 
 .standing h2 { font-size: 1.45rem; font-weight: 400 }
 .standing b { color: var(--lit) }
 .standing .gold { color: var(--gold) }
-.standing p { margin-top: 0.25rem; min-height: 2lh; color: var(--muted-foreground) }
+.standing p { min-height: 2lh; margin: 0.25rem 0 0 }
 
-.forecast, .catch { padding: 0.75rem 1rem; border-radius: 14px; background: #0e2229; border: 1px solid #1b363e }
-.forecast header { display: flex; gap: 0.75rem; align-items: center; justify-content: space-between; height: 2.5rem }
-.forecast header button { flex: none; width: 7.5rem; padding-inline: 0; font-variant-numeric: tabular-nums }
-.forecast p { margin: 0; line-height: 1.25 }
+.actions { display: flex; gap: 0.5rem }
+.actions button { flex: 1 1 auto; background: #15323b }
+.actions button:hover { background: var(--slate-edge) }
+
+.forecast, .catch {
+  padding: 0.75rem 1rem;
+  border: 1px solid var(--slate-edge);
+  border-radius: 14px;
+  background: var(--slate);
+}
+
+/* The forecast's parts have fixed sizes, so that nothing jumps as the mouse crosses the pond. */
+.forecast header { display: flex; gap: 0.75rem; align-items: center; height: 2.5rem }
+.forecast header p { flex: 1; margin: 0; line-height: 1.25 }
+.forecast header button { flex: none; width: 7.5rem; padding-inline: 0 }
 .forecast small { display: block; color: var(--muted-foreground); font-size: 0.75rem }
 
 .bars { display: flex; gap: 3px; justify-content: center; height: 5.75rem; margin: 0.25rem 0; padding: 0 }
-.bars li { display: flex; flex: 0 1 2.25rem; flex-direction: column; justify-content: end; min-width: 0; margin: 0; text-align: center }
 .bars small { margin-inline: -0.5rem; font-size: 0.7rem }
 .bars div { min-height: 2px; border-radius: 3px 3px 0 0 }
+
+.bars li {
+  display: flex;
+  flex: 0 1 2.25rem;
+  flex-direction: column;
+  justify-content: end;
+  min-width: 0;
+  margin: 0;
+  text-align: center;
+}
 
 .catch { display: grid; gap: 0.6rem }
 .catch > * { margin: 0 }
 .catch dl { display: grid; grid-template-columns: 3rem 1fr; gap: 0.35rem; align-items: center }
 .catch dd { display: flex; flex-wrap: wrap; gap: 0.2rem; margin: 0 }
 .catch .pad { width: 1.5rem; height: 1.5rem; font-size: 0.8rem }
-.route, .score { color: var(--muted-foreground); font-size: 0.8rem }
-.score { margin: 0 0 -0.5rem; text-align: center }
-
-.actions { display: flex; gap: 0.5rem }
-.actions > * { flex: 1 1 auto }
 
 .clues { flex: 1; min-height: 5rem; margin: 0; padding: 2px; list-style: none; overflow-y: auto }
 .clues li { margin: 0 }
+.tips { flex: 1; display: grid; align-content: start; gap: 0.6rem; margin: 0; padding: 0.5rem }
+.tips li { display: flex; gap: 0.75rem; margin: 0; color: var(--muted-foreground) }
+.tips svg { flex: none; margin-top: 0.15rem; color: var(--lit) }
 
 .clue {
   display: grid;
@@ -99,6 +133,9 @@ body {
   color: #1a1030;
 }
 
+.route, .score { color: var(--muted-foreground); font-size: 0.8rem }
+.score { margin: 0; text-align: center }
+
 .ponds { display: flex; gap: 0.25rem }
 
 .ponds button {
@@ -114,18 +151,26 @@ body {
 }
 
 .ponds button:hover { background: #ffffff12 }
-.ponds button[aria-pressed="true"] { border-color: #2b5a60; background: #0e2229; color: var(--lit) }
+.ponds button[aria-pressed="true"] { border-color: #2b5a60; background: var(--slate); color: var(--lit) }
 
+dialog { border-color: var(--slate-edge); background: var(--slate) }
 .help { width: 38rem; max-width: calc(100vw - 1.5rem) }
+.help h2 { outline: none }
 .help h3 { color: var(--lit) }
+.help p { color: inherit }
 .help .shortcuts { columns: 13rem }
 
-@media (max-width: 52rem) {
+/* On a phone or an upright tablet, the panel goes under the pond. */
+@media (max-width: 46rem), (orientation: portrait) {
   .game {
-    grid-template: "masthead" "pond" "panel" 1fr / minmax(0, 34rem);
+    grid-template: "masthead" auto "pond" auto "panel" 1fr / minmax(0, 42rem);
+    gap: 0.75rem;
     height: auto;
-    padding: 0.75rem;
+    min-height: 100dvh;
+    padding: 0.5rem 0.75rem 1rem;
   }
 
   .masthead h1 { font-size: 1.4rem }
+  .basin { justify-self: center; width: min(100%, 100svh - 4rem) }
+  .clues { min-height: 0 }
 }

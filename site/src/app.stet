@@ -1,3 +1,4 @@
+import site
 import widgets/dialog
 import widgets/toasts
 import widgets/tooltips
@@ -6,11 +7,13 @@ import ./forecast_view { Forecast }
 import ./game
 import ./keys
 import ./masthead { Masthead }
-import ./panel { Actions, Clues, Standing }
+import ./panel { Actions, Clues, Standing, Tips }
 import ./pond_picker { PondPicker }
 import ./pond_view { PondView }
 import ./rivalry
 import ./wording { score_words }
+
+const config = site.Config { base: "./" }
 
 view Page() {
   <main class="game dark" on.keydown={keys.press(event)}>
@@ -21,10 +24,10 @@ view Page() {
       if game.hunt.is_won() {
         <CatchView/>
       } else {
-        <Forecast/>
         <Actions/>
+        <Forecast/>
       }
-      <Clues/>
+      if game.hunt.clues.is_empty() { <Tips/> } else { <Clues/> }
       <p class="score">{score_words(rivalry.book, game.water)}</p>
       <PondPicker/>
     </div>

@@ -5,7 +5,7 @@ import ./keys
 
 pub view Help(on.close) {
   <dialog.Dialog class="help" aria-label="How to play" on.close={on.close()}>
-    <h2>"How to play"</h2>
+    <h2 tabindex="-1" autofocus>"How to play"</h2>
     <p>
       "A golden fish hides under one tile. Ask any tile, and it says how many steps away the fish "
       "is, where a step crosses one edge and stays in the water. Ask the fish's own tile to catch it."

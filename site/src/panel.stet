@@ -33,6 +33,17 @@ pub view Actions() {
   </div>
 }
 
+pub view Tips() {
+  <ul class="tips">
+    <li>
+      <Icon name={icons.move}/>
+      "Drag the water. The tiles at the rim are as large as any, and only look small."
+    </li>
+    <li><Icon name={icons.sparkles}/>"A tile stays lit while it agrees with every answer."</li>
+    <li><Icon name={icons.split}/>"Ask where the pale routes branch into many lengths."</li>
+  </ul>
+}
+
 pub view Clues() {
   <ol class="clues" aria-label="Your questions" follow={game.hunt.clues.size}>
     for clue in game.hunt.clues { <li><ClueRow clue={clue}/></li> }

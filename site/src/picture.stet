@@ -5,12 +5,13 @@ import ./finale
 import ./game
 import ./geometry/dial { Dial }
 import ./geometry/tiling { Tiling }
+import ./paint/bank
 import ./paint/brush { Brush }
 import ./paint/clues
-import ./paint/ground
 import ./paint/guides
 import ./paint/rim
 import ./paint/trail
+import ./paint/water
 import ./viewpoint
 
 // The canvas's width in CSS pixels, and in the screen's own.
@@ -59,8 +60,8 @@ pub fn wipe(canvas: HTMLCanvasElement) -> Brush? {
 }
 
 fn paint(brush: Brush) {
-  ground.paint_bank(brush, game.tiling, @bank_patch)
-  ground.paint_water(brush, game.tiling, game.hunt.lit)
+  bank.paint_bank(brush, game.tiling, @bank_patch)
+  water.paint_water(brush, game.tiling, game.hunt.lit)
   if game.hunt.is_won() {
     trail.paint_trail(brush, game.tiling, finale.route)
   } else {

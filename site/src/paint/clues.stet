@@ -6,7 +6,7 @@ import ../geometry/tiling { Tiling }
 import ../heat { heat_of }
 import ../rules/hunt { Clue }
 import ./brush { Brush, Circle }
-import ./ground { Tint }
+import ./water { Tint }
 
 const pad_radius = 0.4
 

@@ -1,35 +1,10 @@
-// The water's tiles, and the mossy bank around them.
+// The water's tiles, which are bright if they could hide the fish and dark if not.
 import browser
-import ../geometry/plane { Point, origin }
 import ../geometry/tiling { Tiling }
 import ./brush { Brush, Outline, Spot }
 
 // A tile is left out if a unit of distance covers fewer pixels than this.
 const smallest_unit = 0.9
-
-// The bank goes on forever. Since the tiling looks the same from every tile, one `patch` of it is
-// enough, laid around whichever tile is in the middle of the view.
-pub fn paint_bank(brush: Brush, tiling: Tiling, patch: Tiling) {
-  anchor = tiling.frames[tiling.nearest(brush.lens.inverse().apply(origin))]
-  shore = plane.distance(origin, tiling.centers[tiling.centers.size - 1])
-  outline = Outline(tiling.shape, 0.06)
-  for tile, frame in patch.frames {
-    center = anchor.apply(patch.centers[tile])
-    spot = brush.spot(center)
-    inland = plane.distance(origin, center) - shore
-    if spot.unit < 1.5 or inland < -1.5 { continue }
-    brush.pen.begin_path()
-    brush.trace(outline, anchor.after(frame), spot)
-    brush.fill(moss(center, inland))
-  }
-}
-
-// The moss darkens away from the water. It's mottled by its position, so it stays put in a slide.
-fn moss(center: Point, inland: F64) -> Text {
-  mottle = (center.angle() * 977.0).sin()
-  lightness = max(21.0 - inland * 2.6, 8.0) + mottle * 1.3
-  "hsl({(112.0 + mottle * 14.0).round()} 20% {lightness.round_to(1)}%)"
-}
 
 pub fn paint_water(brush: Brush, tiling: Tiling, lit: [Bool]) {
   spots = tiling.centers.map(center => brush.spot(center))

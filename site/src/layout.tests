@@ -1,0 +1,24 @@
+import test_tabs { css, open_tab, wait }
+import ./playing { Player, pond }
+
+with test_tabs
+
+test "the pond is round and whole, and nothing spills, in any window" {
+  (width, height) = each((320, 640), (390, 750), (667, 375), (844, 390), (834, 1100), (1280, 600))
+  player = Player(:lake, 9)
+  player.tab.resize(width, height)
+  wait(100ms)
+  box = player.tab.bounding_box(pond())
+  expect box.width.is_near(box.height, 1.0) and box.y + box.height <= F64(height)
+  expect not player.tab.overflows_horizontally(css("html"))
+  expect not player.tab.overflows_horizontally(css(".panel"))
+  player.click(1)
+  expect player.news() == "The fish is 1 step from tile 2."
+}
+
+test "the page survives being poked at random" {
+  set_time_limit(120s)
+  tab = open_tab("/?pond=pool&fish=1")
+  tab.set_frame_rate(5)
+  tab.run_random_steps(60)
+}
