@@ -34,7 +34,8 @@ pub fn tap(meaning: Tap) {
   match meaning {
     :ask(tile) => ask(tile)
     :visit(tile) => viewpoint.visit(tile)
-    :miss => return
+    :bank => toasts.show("That's the bank. The fish stays in the water.", duration: 3s)
+    :rim => return
   }
 }
 

@@ -104,18 +104,19 @@ pub fn Player.news(self) -> Text { @tab.texts(css(".standing p")).join(" ") }
 
 pub fn Player.clues(self) -> List<Text> { @tab.texts(css(".clue")) }
 
-// Lines are pale or warm, so they have far more red in them than the water does.
-fn Player.is_marked(self, point: Point) -> Bool {
-  pixels = in_pixels(@tab, @camera.lens.apply(point))
+// Lines and pads are pale or warm, so they have far more red in them than the water does.
+pub fn Player.is_marked(self, seen: Point) -> Bool {
+  pixels = in_pixels(@tab, seen)
   @tab.color_at(pond(), pixels.x, pixels.y).r > 90
 }
 
 pub fn Player.is_line_between(self, start: Tile, end: Tile) -> Bool {
-  @is_marked(plane.between(@tiling.centers[start], @tiling.centers[end], 0.4))
+  @is_marked(plane.between(@sees(start), @sees(end), 0.4))
 }
 
 pub fn Player.is_outlined(self, tile: Tile) -> Bool {
-  @is_marked(@tiling.frames[tile].apply(plane.outward(@tiling.shape.stride() / 2.0 - 0.03, 0.0)))
+  edge = plane.outward(@tiling.shape.stride() / 2.0 - 0.03, 0.0)
+  @is_marked(@camera.lens.after(@tiling.frames[tile]).apply(edge))
 }
 
 // The fish circles its tile, so this looks all the way round.

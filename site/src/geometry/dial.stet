@@ -19,7 +19,7 @@ pub fn Dial.in_disk(self, x: F64, y: F64) -> Point { (Point { x, y } - @width / 
 // wide.
 pub fn Dial.unit_at(self, seen: Point) -> F64 { seen.scale() * @radius() / 2.0 }
 
-pub type Tap = ask(Tile) | visit(Tile) | miss
+pub type Tap = ask(Tile) | visit(Tile) | bank | rim
 
 // A tile has to be this many pixels wide to be asked.
 pub table Tool | smallest_target: F64 {
@@ -52,5 +52,5 @@ pub fn Dial.read_tap(
     }
   }
 
-  :visit(under else return :miss)
+  if under is some(tile) { :visit(tile) } else if point.length() < 1.0 { :bank } else { :rim }
 }

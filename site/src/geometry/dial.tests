@@ -20,5 +20,5 @@ test "a tap on the rim goes to the landmark that it's beside, if there is one" {
   tiling = Water.lake.tiling()
   on_rim = tiling.centers[700] * 1.04
   expect laptop.read_tap(tiling, Camera(), on_rim, :mouse, [700]) == :visit(700)
-  expect laptop.read_tap(tiling, Camera(), -on_rim, :mouse, [700]) == :miss
+  expect laptop.read_tap(tiling, Camera(), -on_rim, :mouse, [700]) == :rim
 }

@@ -1,0 +1,64 @@
+import test_tabs { wait }
+import ./playing { Player, in_pixels, point_at, pond }
+
+with test_tabs
+
+test "a click on the bank says so, and costs nothing" {
+  var player = Player(:pool, 9)
+  player.drag(Point { x: 0.8 }, Point { x: -0.5 })
+  point_at(player.tab, Point { x: 0.7 })
+  player.tab.pointer_down()
+  player.tab.pointer_up()
+  expect player.tab.is_visible("That's the bank. The fish stays in the water.")
+  expect player.clues().is_empty()
+}
+
+test "a tap on a lamp goes to the tile that it points to" {
+  var player = Player(:lake, 700)
+  player.click(0)
+  point_at(player.tab, player.sees(1200) * (1.02 / player.sees(1200).length()))
+  player.tab.pointer_down()
+  player.tab.pointer_up()
+  wait(2s)
+  expect player.middle() == 1200 and player.clues().size == 1
+}
+
+test "a far-off clue is shown on the rim, in its own direction" {
+  player = Player(:pond, 0)
+  on_rim = player.sees(100) * (1.038 / player.sees(100).length()) + Point { y: 0.02 }
+  expect not player.is_marked(on_rim)
+  player.click(100)
+  expect player.is_marked(on_rim) and not player.is_marked(-on_rim)
+}
+
+test "a flick coasts, and the press that stops it asks nothing" {
+  player = Player(:lake, 9)
+  player.hover(0)
+  player.tab.pointer_down()
+  for move in 1..=4 {
+    wait(16ms)
+    point_at(player.tab, Point { x: 0.05 * F64(move) })
+  }
+
+  player.tab.pointer_up()
+  expect player.middle() == 0
+  wait(300ms)
+  player.tab.click(pond())
+  stopped_at = player.middle()
+  expect stopped_at != 0 and player.passes_through(1s) == [stopped_at]
+  expect player.clues().is_empty()
+}
+
+test "two fingers ask nothing, and one that's on a small tile only brings it closer" {
+  player = Player(:pond, 9)
+  player.tab.finger_down(pond(), 300.0, 300.0)
+  player.tab.finger_down(pond(), 450.0, 400.0, finger: 2)
+  player.tab.finger_up()
+  player.tab.finger_up(finger: 2)
+
+  small = in_pixels(player.tab, player.sees(100))
+  player.tab.finger_down(pond(), small.x, small.y)
+  player.tab.finger_up()
+  wait(2s)
+  expect player.clues().is_empty() and player.middle() == 100
+}
