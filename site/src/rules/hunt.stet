@@ -30,6 +30,10 @@ pub spec fn agrees(pond: Pond, clue: Clue, tile: Tile) -> Bool {
   steps_from(pond, clue.tile)[tile] == clue.steps
 }
 
+spec fn Hunt.true_clue(self, tile: Tile) -> Clue {
+  Clue { tile, steps: steps_from(@pond, tile)[@fish], left: @lit.count(is_lit => is_lit) }
+}
+
 pub fn Hunt.new(take pond: Pond, fish: Tile) -> Hunt {
   require pond.has(fish)
   claim result.fish == fish and result.clues.is_empty()
@@ -43,14 +47,7 @@ pub fn Hunt.new(take pond: Pond, fish: Tile) -> Hunt {
 pub fn Hunt.ask(edit self, tile: Tile) -> Bool {
   require @pond.has(tile)
   claim result == not ((old self).is_won() or (old @clues).any(clue => clue.tile == tile))
-  claim if result {
-    @clues
-      == old @clues
-        + [Clue { tile, steps: steps_from(@pond, tile)[@fish], left: @lit.count(is_lit => is_lit) }]
-  } else {
-    identical(self, old self)
-  }
-
+  claim if result { @clues == old @clues + [@true_clue(tile)] } else { identical(self, old self) }
   claim @fish == old @fish and identical(@pond, old @pond)
 
   // A tile that has gone dark stays dark.
