@@ -139,3 +139,10 @@ test "the sound stays off after a reload" {
   tab.reload()
   expect tab.attribute("Sound", "aria-pressed") == "false"
 }
+
+test "a tile's pad has its answer written on it" {
+  (fish, strokes) = each((1, 1), (9, 3))
+  player = Player(:pool, fish)
+  player.click(0)
+  expect player.strokes_in_middle(0.1) == strokes
+}

@@ -62,3 +62,11 @@ test "for someone who prefers stillness, the view goes straight to the fish" {
   wait(100ms)
   expect player.passes_through(2s) == [9]
 }
+
+test "a bead on the route has the steps that are left written on it" {
+  (fish, strokes) = each((1, 1), (9, 3))
+  player = Player(:pool, fish)
+  player.click(4)
+  player.click(fish)
+  expect player.strokes_in_middle(0.07) == strokes
+}

@@ -38,10 +38,22 @@ test "a new fish in a smaller pond, in the middle of the winning glide, starts a
   player.arrive_at(700)
   player.click(701)
   player.click(700)
-  wait(1500ms)
-  player.tab.click("Pool")
-  expect player.headline() == "85 tiles could hide it"
+
+  // The ripple, the route and the mouse are all now on tiles that the pool doesn't have.
+  player.tab.click("Go to tile 702, which said 1 step")
+  wait(300ms)
+  player.tab.press_in("Pool", "enter")
+  expect player.headline() == "85 tiles could hide it" and player.tab.is_visible("Ask tile 1")
   expect player.passes_through(1s) == [0]
+
+  player.tab.press("a")
+  for _ in 0..6 {
+    if player.headline().starts_with("Caught") { break }
+    player.tab.press("h")
+    player.tab.press("a")
+  }
+
+  expect player.route_words().starts_with("The gold route is a shortest one from tile 1:")
 }
 
 test "the next fish is in the same pond" {

@@ -146,3 +146,14 @@ pub fn Player.passes_through(self, time: Duration) -> List<Tile> {
 
   passed
 }
+
+// How many strokes of dark ink a line down the middle of the disk crosses, within `reach` of the
+// center. That's one for the digit 1, and three for a 2.
+pub fn Player.strokes_in_middle(self, reach: F64) -> Int {
+  inked = List.filled_by(25, at => {
+    pixels = in_pixels(@tab, Point { y: reach * (F64(at) / 12.0 - 1.0) })
+    @tab.color_at(pond(), pixels.x, pixels.y).r < 120
+  })
+
+  List.filled_by(24, at => inked[at + 1] and not inked[at]).count(is_start => is_start)
+}
