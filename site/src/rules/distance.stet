@@ -72,12 +72,15 @@ pub fn route(pond: Pond, start: Tile, end: Tile) -> List<Tile> {
   require pond.has(start) and pond.has(end)
   claim pond.is_walk(result) and result.first() == start and result.last() == end
   claim result.size - 1 == steps_from(pond, end)[start]
+  claim never panics
+  claim terminates
 
   steps = steps_from(pond, end)
   var walk: List<Tile> = [start], here = start
   while here != end {
     invariant pond.is_walk(walk) and walk.first() == start and walk.last() == here
     invariant walk.size - 1 + steps[here] == steps[start]
+    decreases steps[here]
 
     here = step_closer(pond, steps, here)
     walk.push(here)

@@ -30,13 +30,16 @@ pub spec fn agrees(pond: Pond, clue: Clue, tile: Tile) -> Bool {
   steps_from(pond, clue.tile)[tile] == clue.steps
 }
 
+// Only claims can call this, so it gives the rest of the code no way to peek.
+pub spec fn Hunt.hiding_place(self) -> Tile { @fish }
+
 spec fn Hunt.true_clue(self, tile: Tile) -> Clue {
   Clue { tile, steps: steps_from(@pond, tile)[@fish], left: @lit.count(is_lit => is_lit) }
 }
 
 pub fn Hunt.new(take pond: Pond, fish: Tile) -> Hunt {
   require pond.has(fish)
-  claim result.fish == fish and result.clues.is_empty()
+  claim identical(result.pond, old pond) and result.fish == fish and result.clues.is_empty()
 
   lit = List.filled(pond.size(), true)
   Hunt { pond, fish, clues: [], lit }
@@ -63,7 +66,12 @@ pub fn Hunt.ask(edit self, tile: Tile) -> Bool {
   true
 }
 
-pub fn Hunt.clue_at(self, tile: Tile) -> Clue? { @clues.first_where(clue => clue.tile == tile) }
+pub fn Hunt.clue_at(self, tile: Tile) -> Clue? {
+  claim every clue in @clues { (clue.tile == tile) == (result == clue) }
+  claim if result is some(clue) { @clues.has(clue) }
+
+  @clues.first_where(clue => clue.tile == tile)
+}
 
 pub fn Hunt.is_won(self) -> Bool {
   claim result == @clues.any(clue => clue.tile == @fish)
@@ -94,4 +102,8 @@ pub fn Hunt.lit_tiles(self) -> List<Tile> {
 }
 
 // The same hunt, before anything was asked.
-pub fn Hunt.restarted(self) -> Hunt { Hunt(@pond, @fish) }
+pub fn Hunt.restarted(self) -> Hunt {
+  claim identical(result.pond, @pond) and result.fish == @fish and result.clues.is_empty()
+
+  Hunt(@pond, @fish)
+}

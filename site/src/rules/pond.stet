@@ -16,7 +16,11 @@ pub type Pond { pub readonly neighbors: List<List<Tile>> }
   }
 
 // A pond of one tile.
-pub fn Pond.new() -> Pond { Pond { neighbors: [[]] } }
+pub fn Pond.new() -> Pond {
+  claim result.size() == 1 and result.neighbors[0].is_empty()
+
+  Pond { neighbors: [[]] }
+}
 
 pub fn Pond.size(self) -> Size { @neighbors.size }
 
@@ -25,7 +29,15 @@ pub fn Pond.has(self, tile: Tile) -> Bool { 0 <= tile < @neighbors.size }
 // Adds a tile, whose neighbors so far are `touching`.
 pub fn Pond.lay_tile(edit self, touching: [Tile]) {
   require not touching.is_empty() and touching.all(other => @has(other))
-  claim @size() == old @size() + 1
+  claim @size() == old @size() + 1 and @neighbors[old @size()] == touching
+
+  // The tiles that it touches gain it as a neighbor, and no other step is added or lost.
+  claim every earlier, around in old @neighbors {
+    every other: Tile {
+      @neighbors[earlier].has(other)
+        == (around.has(other) or (other == old @size() and touching.has(earlier)))
+    }
+  }
 
   tile = @neighbors.size
   for other in touching { @neighbors[other].push(tile) }
