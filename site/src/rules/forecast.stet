@@ -38,7 +38,7 @@ pub fn outcomes(pond: Pond, lit: [Tile], asked: Tile) -> List<Outcome> {
 
 // How many tiles stay lit on average. An outcome that leaves more is also that much likelier.
 pub fn average_left(possible: [Outcome]) -> F64 {
-  F64(possible.sum(it => it.left * it.left)) / F64(possible.sum(it => it.left))
+  possible.sum(it => F64(it.left) * F64(it.left)) / possible.sum(it => F64(it.left))
 }
 
 // One step that `load` of the routes to the lit tiles have in common.

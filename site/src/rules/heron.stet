@@ -1,7 +1,7 @@
 // The heron is the player's rival. It hunts the same fish, and knows only what its own questions
 // have told it. It can be beaten, since it looks one question ahead, and only ever asks a lit tile.
 import ./forecast { average_left, outcomes }
-import ./hunt { Hunt }
+import ./hunt { Hunt, agrees }
 import ./pond { Pond, Tile }
 
 // The heron weighs about this many of the lit tiles, so that it doesn't keep anyone waiting.
@@ -26,12 +26,28 @@ pub fn choice(pond: Pond, lit: [Tile]) -> Tile {
 
 // The heron's own hunt for this fish, from the start to the catch.
 pub fn play(hunt: Hunt) -> Hunt {
-  claim result.is_won()
+  claim identical(result.pond, hunt.pond) and result.caught_at() == hunt.hiding_place()
+  claim asks_only_lit_tiles(result)
+  claim never panics
+  claim terminates
 
   var own = hunt.restarted()
   while not own.is_won() {
+    invariant identical(own.pond, hunt.pond) and own.hiding_place() == hunt.hiding_place()
+    invariant asks_only_lit_tiles(own)
+    decreases if own.is_won() { 0 } else { own.lit.count(is_lit => is_lit) + 1 }
+
     if not own.ask(choice(own.pond, own.lit_tiles())) { panic("a lit tile hasn't been asked") }
   }
 
   own
+}
+
+// Each tile that was asked agreed with all the answers before it.
+spec fn asks_only_lit_tiles(hunt: Hunt) -> Bool {
+  every later in 0..hunt.clues.size {
+    every earlier in 0..later {
+      agrees(hunt.pond, hunt.clues[earlier], hunt.clues[later].tile)
+    }
+  }
 }

@@ -58,6 +58,11 @@ pub fn Hunt.ask(edit self, tile: Tile) -> Bool {
     if is_lit { (old @lit)[other] }
   }
 
+  // Asking a lit tile is never wasted. It catches the fish, or leaves fewer tiles lit.
+  claim if (old @lit)[tile] and not (old self).is_won() {
+    result and (@is_won() or @lit.count(is_lit => is_lit) < (old @lit).count(is_lit => is_lit))
+  }
+
   if @is_won() or @clue_at(tile) is not none { return false }
   steps = steps_from(@pond, tile)
   answer = steps[@fish]
