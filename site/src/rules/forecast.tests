@@ -12,6 +12,26 @@ test "routes share their steps until they branch" {
   expect found == [(2, 0, 1), (4, 2, 1), (4, 3, 1), (5, 4, 2), (6, 5, 2)]
 }
 
+test "a stream's load is the number of lit tiles that it leads to" (
+  picks: List<(u8, u8)>,
+  lighting: List<u8>,
+  pick: u8,
+) {
+  pond = tangle(picks)
+  lit = Set.of(lighting.map(it => Int(it) % pond.size())).keys()
+  found = streams(pond, lit, Int(pick) % pond.size())
+  var crossings = Map<Tile, Int>()
+  for end in lit {
+    var here = end
+    while found.first_where(stream => stream.to == here) is some(stream) {
+      crossings.get_or_insert(here, 0) += 1
+      here = stream.from
+    }
+  }
+
+  for stream in found { expect crossings.get(stream.to) == stream.load }
+}
+
 test "the forecast comes true" (picks: List<(u8, u8)>, hiding: u8, asked: List<u8>) {
   pond = tangle(picks)
   var hunt = Hunt(pond, Int(hiding) % pond.size())
