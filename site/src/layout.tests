@@ -1,4 +1,4 @@
-import test_tabs { css, open_tab, wait }
+import test_tabs { css, open_blank_tab, open_tab, wait }
 import ./playing { Player, pond }
 
 with test_tabs
@@ -14,6 +14,17 @@ test "the pond is round and whole, and nothing spills, in any window" {
   expect not player.tab.overflows_horizontally(css(".panel"))
   player.click(1)
   expect player.news() == "The fish is 1 step from tile 2."
+}
+
+// A new canvas is 300 by 150, so at this size it has the right width before it has been sized.
+test "a pond that opens just 300 pixels wide is drawn where its tiles are" {
+  tab = open_blank_tab()
+  tab.resize(764, 700)
+  player = Player.in_tab(tab, :pool, 9)
+  expect player.tab.bounding_box(pond()).width == 300.0
+  player.click(0)
+  player.click(1)
+  expect player.lit_tiles(29) == [8, 9, 10, 11]
 }
 
 test "the page survives being poked at random" {

@@ -44,7 +44,7 @@ task repaint {
 
 // Clears a canvas, gives it the right size, and returns a brush for it.
 pub fn wipe(canvas: HTMLCanvasElement) -> Brush? {
-  if canvas.width != @pixels {
+  if canvas.width != @pixels or canvas.height != @pixels {
     canvas.width = @pixels
     canvas.height = @pixels
   }

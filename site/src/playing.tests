@@ -1,5 +1,5 @@
 // Ways for a page test to handle the canvas. Points are in the disk, from -1 to 1 each way.
-import test_tabs { BrowserTab, TestColor, css, open_tab, wait }
+import test_tabs { BrowserTab, TestColor, css, open_blank_tab, open_tab, wait }
 import ./geometry/camera { Camera }
 import ./geometry/dial { Dial }
 import ./geometry/plane { Point }
@@ -55,11 +55,13 @@ fn look_of(color: TestColor) -> Look {
 pub data Player { tab: BrowserTab, tiling: Tiling, camera: Camera }
 
 // Opens the first puzzle whose fish is under this tile.
-pub fn Player.new(water: Water, fish: Tile) -> Player {
+pub fn Player.new(water: Water, fish: Tile) -> Player { Player.in_tab(open_blank_tab(), water, fish) }
+
+pub fn Player.in_tab(tab: BrowserTab, water: Water, fish: Tile) -> Player {
   tiling = water.tiling()
   var number = 0
   while Puzzle { water, number }.fish_in(tiling.pond) != fish { number += 1 }
-  tab = open_tab("/?pond={water.name}&fish={number}")
+  tab.visit("/?pond={water.name}&fish={number}")
   wait(100ms)
   tab.set_frame_rate(20)
   Player { tab, tiling, camera: Camera() }
