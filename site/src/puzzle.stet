@@ -18,6 +18,8 @@ pub fn Puzzle.query(self) -> Text { "?pond={@water.name}&fish={@number}" }
 
 // The number is scrambled, so that an address doesn't give the fish away.
 pub fn Puzzle.fish_in(self, pond: Pond) -> Tile {
+  claim pond.has(result)
+
   var generator = random.new(@number)
   generator.below(pond.size())
 }
