@@ -1,24 +1,20 @@
 // The hunt that's under way, and the pond that it's in.
-import json { Json }
 import router
 import storage
 import ./puzzle { Puzzle, fresh, from_address }
-import ./rules/hunt { Clue, Hunt }
+import ./round { Progress, Round }
+import ./rules/hunt { Clue }
 import ./rules/pond { Tile }
-
-// Only the questions are saved. Their answers are worked out afresh, so they can't be wrong.
-data Progress { puzzle: Puzzle, asked: List<Tile> = [] }
-Progress is Json
 
 // Each tab has a hunt of its own, which outlasts a reload.
 live saved = storage.slot<Progress?>("hunt", none, area: :tab)
 
-var progress = opening()
+var round = Round(opening())
 
-pub live current = @progress.puzzle
+pub live current = @round.puzzle
 pub live water = @current.water
-pub live tiling = @water.tiling()
-pub var hunt = replay(@progress)
+pub live tiling = @round.tiling
+pub live hunt = @round.hunt
 pub live lit_tiles = @hunt.lit_tiles()
 
 fn linked_puzzle() -> Puzzle? { from_address(router.query("pond"), router.query("fish")) }
@@ -32,19 +28,9 @@ fn opening() -> Progress {
   Progress { puzzle: linked else fresh(:pond) }
 }
 
-fn replay(earlier: Progress) -> Hunt {
-  var replayed = Hunt(@tiling.pond, earlier.puzzle.fish_in(@tiling.pond))
-  for tile in earlier.asked {
-    if replayed.pond.has(tile) { _ = replayed.ask(tile) }
-  }
-
-  replayed
-}
-
 pub fn begin(next: Puzzle) {
-  @progress = Progress { puzzle: next }
-  @hunt = replay(@progress)
-  @saved.set(@progress)
+  @round.begin(next)
+  @saved.set(@round.progress())
 
   // Otherwise a reload would go back to the link's fish.
   if linked_puzzle() is not none { router.replace("?") }
@@ -52,8 +38,7 @@ pub fn begin(next: Puzzle) {
 
 // Returns none if there was nothing to learn by asking.
 pub fn ask(tile: Tile) -> Clue? {
-  if not @hunt.ask(tile) { return none }
-  @progress.asked.push(tile)
-  @saved.set(@progress)
+  if not @round.ask(tile) { return none }
+  @saved.set(@round.progress())
   @hunt.clue_at(tile)
 }

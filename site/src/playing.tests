@@ -55,7 +55,9 @@ fn look_of(color: TestColor) -> Look {
 pub data Player { tab: BrowserTab, tiling: Tiling, camera: Camera }
 
 // Opens the first puzzle whose fish is under this tile.
-pub fn Player.new(water: Water, fish: Tile) -> Player { Player.in_tab(open_blank_tab(), water, fish) }
+pub fn Player.new(water: Water, fish: Tile) -> Player {
+  Player.in_tab(open_blank_tab(), water, fish)
+}
 
 pub fn Player.in_tab(tab: BrowserTab, water: Water, fish: Tile) -> Player {
   tiling = water.tiling()

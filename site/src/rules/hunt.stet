@@ -24,10 +24,29 @@ pub type Hunt {
   claim every later in 0..@clues.size {
     every earlier in 0..later { @clues[earlier].tile != @clues[later].tile }
   }
+  // Nothing is asked after the catch.
+  claim every at in 0..@clues.size - 1 { @clues[at].tile != @fish }
+  // Each clue counts the tiles that agree with it and with those before it.
+  claim every at, clue in @clues { clue.left == left_by(@pond, @clues[..at + 1]) }
 
 // Whether a fish at `tile` would have given this clue.
 pub spec fn agrees(pond: Pond, clue: Clue, tile: Tile) -> Bool {
   steps_from(pond, clue.tile)[tile] == clue.steps
+}
+
+// How many tiles agree with all of these clues.
+spec fn left_by(pond: Pond, clues: [Clue]) -> Int {
+  range_list(0, pond.size()).count(tile => clues.all(clue => agrees(pond, clue, tile)))
+}
+
+pub spec fn Hunt.questions(self) -> [Tile] { @clues.map(clue => clue.tile) }
+
+// Whether a hunt for this fish could have these questions, in this order.
+pub spec fn Hunt.could_ask(self, tiles: [Tile]) -> Bool {
+  every at, tile in tiles {
+    @pond.has(tile)
+      and (every earlier in 0..at { tiles[earlier] != tile and tiles[earlier] != @fish })
+  }
 }
 
 // Only claims can call this, so it gives the rest of the code no way to peek.
@@ -68,6 +87,9 @@ pub fn Hunt.ask(edit self, tile: Tile) -> Bool {
   answer = steps[@fish]
   @lit = List.filled_by(@lit.size, other => @lit[other] and steps[other] == answer)
   @clues.push(Clue { tile, steps: answer, left: @lit.count(is_lit => is_lit) })
+  proof counts_lit(@pond, @clues, @lit)
+  prove every at in 0..@clues.size - 1 { @clues[..at + 1] == (old @clues)[..at + 1] }
+  prove @clues[..@clues.size] == @clues
   true
 }
 
@@ -111,4 +133,47 @@ pub fn Hunt.restarted(self) -> Hunt {
   claim identical(result.pond, @pond) and result.fish == @fish and result.clues.is_empty()
 
   Hunt(@pond, @fish)
+}
+
+// A hunt remembers nothing but its questions, so they're all that has to be saved.
+pub proof fn same_questions_same_hunt(one: Hunt, other: Hunt) {
+  require identical(one.pond, other.pond) and one.fish == other.fish
+  require one.questions() == other.questions()
+  claim identical(one, other)
+
+  prove one.clues.size == other.clues.size
+  prove every at, clue in one.clues {
+    clue.tile == one.questions()[at]
+      and clue.tile == other.clues[at].tile
+      and clue.steps == other.clues[at].steps
+  }
+
+  prove every at, clue in one.clues { clue.left == other.clues[at].left } by {
+    same_answers_leave_the_same(one.pond, one.clues[..at + 1], other.clues[..at + 1])
+  }
+
+  prove one.clues == other.clues
+}
+
+proof fn counts_lit(pond: Pond, clues: [Clue], lit: [Bool]) {
+  require lit.size == pond.size() and clues.all(clue => pond.has(clue.tile))
+  require every tile, is_lit in lit { is_lit == clues.all(clue => agrees(pond, clue, tile)) }
+  claim lit.count(is_lit => is_lit) == left_by(pond, clues)
+
+  prove lit == range_list(0, pond.size()).map(tile => clues.all(clue => agrees(pond, clue, tile)))
+}
+
+proof fn same_answers_leave_the_same(pond: Pond, one: [Clue], other: [Clue]) {
+  require one.size == other.size
+  require every at, clue in one {
+    pond.has(clue.tile) and clue.tile == other[at].tile and clue.steps == other[at].steps
+  }
+
+  claim left_by(pond, one) == left_by(pond, other)
+
+  count_same(
+    range_list(0, pond.size()),
+    tile => one.all(clue => agrees(pond, clue, tile)),
+    tile => other.all(clue => agrees(pond, clue, tile)),
+  )
 }
