@@ -22,6 +22,9 @@ pub live hovered: Tile? = match @pointing {
 // Fingers and keys aim by bringing a tile to the middle.
 pub live tile = @hovered else viewpoint.destination
 
+// The player has said to ask that tile. app.stet has a claim about which controls may call this.
+pub fn confirm() -> Tile { @tile }
+
 pub live clue = game.hunt.clue_at(@tile)
 pub live outcomes = forecast.outcomes(game.hunt.pond, game.lit_tiles, @tile)
 pub live streams = forecast.streams(game.hunt.pond, game.lit_tiles, @tile)

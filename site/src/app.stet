@@ -1,19 +1,38 @@
 import site
+import extra/gestures { Pointers }
 import widgets/dialog
+import widgets/shortcuts { Listener }
 import widgets/toasts
 import widgets/tooltips
+import ./aim
 import ./catch_view { CatchView }
 import ./forecast_view { Forecast }
 import ./game
+import ./geometry/dial { Dial }
 import ./keys
 import ./masthead { Masthead }
 import ./panel { Actions, Clues, Standing, Tips }
 import ./pond_picker { PondPicker }
 import ./pond_view { PondView }
 import ./rivalry
+import ./round { Round }
 import ./wording { score_words }
 
 const config = site.Config { base: "./" }
+
+// However the view moves, the hunt stays as it was. A round is only made or changed by the three
+// calls below, and these claims cover every handler, action and task, even one that's added later.
+claim never uses Round.new except [game.opening]
+claim never uses Round.begin except [PondPicker, CatchView]
+
+// A question takes a tap on that tile, the A key, or else Enter, Space or the Ask button.
+claim before Round.ask(_, tile) {
+  (Pointers.lift returned true and Dial.read_tap returned :ask(tile))
+    or Listener.press<keys.Action> returned some(:ask)
+    or aim.confirm returned tile
+}
+
+claim never uses aim.confirm except [pond_view.ask_by_key, Forecast]
 
 view Page() {
   <main class="game dark" on.keydown={keys.press(event)}>

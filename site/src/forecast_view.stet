@@ -12,7 +12,7 @@ pub view Forecast() {
   <section class="forecast" aria-label="What this tile might say">
     <header>
       <p>{verdict()}</p>
-      <button class="primary" disabled={aim.clue is not none} on.click={moves.ask(aim.tile)}>
+      <button class="primary" disabled={aim.clue is not none} on.click={moves.ask(aim.confirm())}>
         "Ask {name_of(aim.tile)}"
       </button>
     </header>

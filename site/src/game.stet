@@ -9,7 +9,7 @@ import ./rules/pond { Tile }
 // Each tab has a hunt of its own, which outlasts a reload.
 live saved = storage.slot<Progress?>("hunt", none, area: :tab)
 
-var round = Round(opening())
+var round = opening()
 
 pub live current = @round.puzzle
 pub live water = @current.water
@@ -19,18 +19,20 @@ pub live lit_tiles = @hunt.lit_tiles()
 
 fn linked_puzzle() -> Puzzle? { from_address(router.query("pond"), router.query("fish")) }
 
-fn opening() -> Progress {
+fn opening() -> Round {
   linked = linked_puzzle()
   if @saved.value is some(earlier) {
-    if linked is none or linked == earlier.puzzle { return earlier }
+    if linked is none or linked == earlier.puzzle { return Round(earlier) }
   }
 
-  Progress { puzzle: linked else fresh(:pond) }
+  Round(Progress { puzzle: linked else fresh(:pond) })
 }
 
 pub fn begin(next: Puzzle) {
+  claim after Round.begin(_, _) returned _ { save called }
+
   @round.begin(next)
-  @saved.set(@round.progress())
+  save()
 
   // Otherwise a reload would go back to the link's fish.
   if linked_puzzle() is not none { router.replace("?") }
@@ -38,7 +40,11 @@ pub fn begin(next: Puzzle) {
 
 // Returns none if there was nothing to learn by asking.
 pub fn ask(tile: Tile) -> Clue? {
+  claim after Round.ask(_, _) returned true { save called }
+
   if not @round.ask(tile) { return none }
-  @saved.set(@round.progress())
+  save()
   @hunt.clue_at(tile)
 }
+
+fn save() { @saved.set(@round.progress()) }

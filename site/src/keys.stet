@@ -9,7 +9,8 @@ import ./viewpoint
 
 pub type Action = left | right | up | down | ask | next_lit | show_lit | hint | center
 
-pub const commands: List<Command<Action>> = [
+// As a constant, this would stop the page's claims, since the prover can't work out its `keys`.
+pub live commands: List<Command<Action>> = [
   Command { id: :left, label: "Step left", keys: "left" },
   Command { id: :right, label: "Step right", keys: "right" },
   Command { id: :up, label: "Step up", keys: "up" },
@@ -24,7 +25,7 @@ pub const commands: List<Command<Action>> = [
 var listener = shortcuts.Listener()
 
 pub fn press(event: KeyEvent) {
-  chosen = @listener.press(event, commands) else return
+  chosen = @listener.press(event, @commands) else return
 
   // A mouse that's resting on the pond mustn't take the aim from the keys.
   if chosen != :ask { aim.point(:nothing) }

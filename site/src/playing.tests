@@ -85,6 +85,18 @@ pub fn Player.drag(edit self, start: Point, end: Point) {
   @camera.drag(@tiling, start, end)
 }
 
+// Throws the water from the middle toward `end`. The test's own camera doesn't follow this.
+pub fn Player.flick(self, end: Point) {
+  point_at(@tab, plane.origin)
+  @tab.pointer_down()
+  for move in 1..=4 {
+    wait(16ms)
+    point_at(@tab, end * (F64(move) / 4.0))
+  }
+
+  @tab.pointer_up()
+}
+
 // Waits for the page to glide to a tile.
 pub fn Player.arrive_at(edit self, tile: Tile) {
   wait(2s)
@@ -95,6 +107,11 @@ pub fn Player.arrive_at(edit self, tile: Tile) {
 // This looks a little to one side of the center, where a number may be.
 pub fn Player.look_at(self, tile: Tile) -> Look {
   look_at(@tab, @camera.lens.after(@tiling.frames[tile]).apply(plane.outward(0.31, 0.45)))
+}
+
+// The routes cross the middle tile, so this goes by most of the points around its center.
+pub fn Player.is_middle_lit(self) -> Bool {
+  List.filled_by(7, at => look_at(@tab, plane.outward(0.31, F64(at)))).count(it => it == :lit) >= 4
 }
 
 // The tiles that are drawn lit, of the first `count`.

@@ -57,6 +57,9 @@ fn roll(event: PointerEvent) {
   viewpoint.drag(origin, Point { x: motion.dx, y: motion.dy } / picture.dial.radius())
 }
 
+// This takes the event so that no handler but a key's can call it.
+fn ask_by_key(_event: KeyEvent) { moves.ask(aim.confirm()) }
+
 pub view PondView() {
   <div class="basin">
     <canvas
@@ -71,8 +74,8 @@ pub view PondView() {
       on.pointerup={lift(event)}
       on.pointercancel={@pointers.cancel(event)}
       on.pointerleave={aim.point(:nothing)}
-      on.keydown.enter={moves.ask(aim.tile)}
-      on.keydown.space.prevent={moves.ask(aim.tile)}
+      on.keydown.enter={ask_by_key(event)}
+      on.keydown.space.prevent={ask_by_key(event)}
       on.wheel={roll(event)}
     ></canvas>
     <Surface/>

@@ -33,14 +33,7 @@ test "a far-off clue is shown on the rim, in its own direction" {
 
 test "a flick coasts, and the press that stops it asks nothing" {
   player = Player(:lake, 9)
-  player.hover(0)
-  player.tab.pointer_down()
-  for move in 1..=4 {
-    wait(16ms)
-    point_at(player.tab, Point { x: 0.05 * F64(move) })
-  }
-
-  player.tab.pointer_up()
+  player.flick(Point { x: 0.2 })
   expect player.middle() == 0
   wait(300ms)
   player.tab.click(pond())

@@ -14,6 +14,10 @@ pub type Round { pub readonly puzzle: Puzzle, pub readonly tiling: Tiling, pub r
   // The hunt is in the pond that's drawn, which is the puzzle's, and it's for the puzzle's fish.
   claim identical(@tiling, @puzzle.water.tiling()) and identical(@hunt.pond, @tiling.pond)
   claim @hunt.hiding_place() == @puzzle.fish_in(@tiling.pond)
+  // Until another fish is hidden, no clue is changed or lost.
+  claim every method except [begin] {
+    @puzzle == old @puzzle and @hunt.clues.starts_with(old @hunt.clues)
+  }
 
 // Asks the saved questions again. A save may be damaged, so any that can't be asked are left out.
 pub fn Round.new(saved: Progress) -> Round {

@@ -39,6 +39,8 @@ pub fn Dial.read_tap(
   tool: Tool,
   landmarks: [Tile],
 ) -> Tap {
+  claim if result is :ask(tile) { tiling.tile_at(camera.under(point)) == tile }
+
   under = tiling.tile_at(camera.under(point))
   if under is some(tile) {
     if @unit_at(camera.sees(tiling, tile)) >= tool.smallest_target { return :ask(tile) }
