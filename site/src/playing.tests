@@ -1,4 +1,5 @@
 // Ways for a page test to handle the canvas. Points are in the disk, from -1 to 1 each way.
+import json
 import test_tabs { BrowserTab, TestColor, css, open_blank_tab, open_tab, wait }
 import ./geometry/camera { Camera }
 import ./geometry/dial { Dial }
@@ -6,6 +7,7 @@ import ./geometry/plane { Point }
 import ./geometry/tiling { Tiling }
 import ./geometry/waters { Water }
 import ./puzzle { Puzzle }
+import ./round { Progress }
 import ./rules/pond { Tile }
 
 pub fn pond() -> Text { css("#pond") }
@@ -38,14 +40,27 @@ pub fn drag(tab: BrowserTab, start: Point, end: Point) {
 
 pub type Look = lit | dark | moss | other
 
-pub fn look_at(tab: BrowserTab, point: Point) -> Look {
-  pixels = in_pixels(tab, point)
-  look_of(tab.color_at(pond(), pixels.x, pixels.y))
+pub fn look_at(tab: BrowserTab, point: Point) -> Look { Scan(tab).look_at(point) }
+
+// This measures the canvas once, for a test that reads many of its pixels.
+pub data Scan { tab: BrowserTab, dial: Dial }
+
+pub fn Scan.new(tab: BrowserTab) -> Scan {
+  Scan { tab, dial: Dial { width: tab.bounding_box(pond()).width } }
 }
+
+pub fn Scan.color_at(self, point: Point) -> TestColor {
+  pixels = point * @dial.radius() + @dial.width / 2.0
+  @tab.color_at(pond(), pixels.x, pixels.y)
+}
+
+pub fn Scan.look_at(self, point: Point) -> Look { look_of(@color_at(point)) }
 
 fn look_of(color: TestColor) -> Look {
   if color.g > 150 and color.b > 130 and color.g > color.r + 50 { return :lit }
-  if color.b < 125 and color.b > color.g and color.g > color.r { return :dark }
+
+  // The gaps between the tiles are darker still.
+  if 45 < color.b < 125 and color.b > color.g and color.g > color.r { return :dark }
   if color.g < 90 and color.g > color.b and color.g > color.r { return :moss }
   :other
 }
@@ -61,15 +76,33 @@ pub fn Player.new(water: Water, fish: Tile) -> Player {
 
 pub fn Player.in_tab(tab: BrowserTab, water: Water, fish: Tile) -> Player {
   tiling = water.tiling()
-  var number = 0
-  while Puzzle { water, number }.fish_in(tiling.pond) != fish { number += 1 }
-  tab.visit("/?pond={water.name}&fish={number}")
+  tab.visit("/?pond={water.name}&fish={number_for(water, tiling, fish)}")
   wait(100ms)
   tab.set_frame_rate(20)
   Player { tab, tiling, camera: Camera() }
 }
 
+// Opens a saved hunt, in which these tiles have been asked.
+pub fn Player.resumed(water: Water, fish: Tile, asked: List<Tile>) -> Player {
+  puzzle = Puzzle { water, number: number_for(water, water.tiling(), fish) }
+  tab = open_blank_tab()
+  tab.store(:tab, "hunt", json.encode(Progress { puzzle, asked }))
+  Player.in_tab(tab, water, fish)
+}
+
+// puzzle.tests pins which tile each number gives.
+fn number_for(water: Water, tiling: Tiling, fish: Tile) -> Int {
+  var number = 0
+  while Puzzle { water, number }.fish_in(tiling.pond) != fish { number += 1 }
+  number
+}
+
 pub fn Player.sees(self, tile: Tile) -> Point { @camera.sees(@tiling, tile) }
+
+// Where a point is seen, given where it is from the tile's center.
+pub fn Player.on_tile(self, tile: Tile, point: Point) -> Point {
+  @camera.lens.after(@tiling.frames[tile]).apply(point)
+}
 
 pub fn Player.hover(self, tile: Tile) { point_at(@tab, @sees(tile)) }
 
@@ -104,9 +137,16 @@ pub fn Player.arrive_at(edit self, tile: Tile) {
   @camera.advance(@tiling, 2.0)
 }
 
+// Clicks a row of the list of clues, counting from 0, and goes straight to its tile.
+pub fn Player.go_to_clue(edit self, row: Int, tile: Tile) {
+  @tab.set_reduced_motion(true)
+  @tab.click(css(".clues li:nth-child({row + 1}) button"))
+  @arrive_at(tile)
+}
+
 // This looks a little to one side of the center, where a number may be.
 pub fn Player.look_at(self, tile: Tile) -> Look {
-  look_at(@tab, @camera.lens.after(@tiling.frames[tile]).apply(plane.outward(0.31, 0.45)))
+  look_at(@tab, @on_tile(tile, plane.outward(0.31, 0.45)))
 }
 
 // The routes cross the middle tile, so this goes by most of the points around its center.
@@ -137,13 +177,13 @@ pub fn Player.is_line_between(self, start: Tile, end: Tile) -> Bool {
 
 pub fn Player.is_outlined(self, tile: Tile) -> Bool {
   edge = plane.outward(@tiling.shape.stride() / 2.0 - 0.03, 0.0)
-  @is_marked(@camera.lens.after(@tiling.frames[tile]).apply(edge))
+  @is_marked(@on_tile(tile, edge))
 }
 
 // The fish circles its tile, so this looks all the way round.
 pub fn Player.shows_fish(self, tile: Tile) -> Bool {
   List.filled_by(8, at => plane.outward(0.29, F64(at) * 0.785)).any(point => {
-    pixels = in_pixels(@tab, @camera.lens.after(@tiling.frames[tile]).apply(point))
+    pixels = in_pixels(@tab, @on_tile(tile, point))
     color = @tab.color_at(css("#surface"), pixels.x, pixels.y)
     color.r > 240 and color.b < 150 and color.a > 240
   })

@@ -1,0 +1,113 @@
+// Reads the canvas back, tile by tile and all the way round the rim, in each kind of pond.
+import math { tau }
+import test_tabs { css, wait }
+import ./geometry/plane { Point }
+import ./geometry/waters { Water }
+import ./playing { Look, Player, Scan }
+import ./rules/distance { steps_from }
+import ./rules/pond { Tile }
+
+with test_tabs
+
+// The view glides from the middle to the first tile that was asked, and is then dragged `by`.
+data Scene { water: Water, fish: Tile, asked: List<Tile>, by: Point }
+
+const scenes: List<Scene> = [
+  Scene { water: :pond, fish: 150, asked: [6, 20], by: Point { x: 0.3, y: -0.2 } },
+  Scene { water: :marsh, fish: 70, asked: [3, 0], by: Point { x: -0.1 } },
+  Scene { water: :marsh, fish: 296, asked: [300], by: Point { y: 0.3 } },
+  Scene { water: :lake, fish: 692, asked: [700], by: Point { x: -0.2 } },
+  Scene { water: :lake, fish: 0, asked: [1624], by: Point { x: 0.6, y: -0.45 } },
+]
+
+fn Scene.open(self) -> Player {
+  var player = Player.resumed(@water, @fish, @asked)
+  player.go_to_clue(0, @asked[0])
+  player.drag(plane.origin, @by)
+
+  // Pointing at a clue takes away the routes, which would cross the tiles' centers.
+  player.tab.hover(css(".clues li:first-child button"))
+  wait(100ms)
+  player
+}
+
+// This is worked out from the rule, and not by a Hunt.
+fn Scene.lit(self, tiling: Tiling) -> List<Bool> {
+  counts = @asked.map(tile => steps_from(tiling.pond, tile))
+  List.filled_by(tiling.pond.size(), tile => counts.all(steps => steps[tile] == steps[@fish]))
+}
+
+test "each tile that can be seen is painted lit or dark, right out to its corners" {
+  set_time_limit(120s)
+  scene = each(scenes)
+  player = scene.open()
+  scan = Scan(player.tab)
+  shape = player.tiling.shape
+  var seen = List<Look>()
+  for tile, is_lit in scene.lit(player.tiling) {
+    across = scan.dial.unit_at(player.sees(tile))
+    if across < 4.0 or scene.asked.has(tile) { continue }
+    look: Look = if is_lit { :lit } else { :dark }
+    expect (tile, scan.look_at(player.sees(tile))) == (tile, look)
+    seen.push(look)
+    if across < 30.0 { continue }
+    for side in 0..shape.sides {
+      corner = plane.outward(shape.reach() * 0.72, shape.bearing(F64(side) + 0.5))
+      expect (tile, scan.look_at(player.on_tile(tile, corner))) == (tile, look)
+    }
+  }
+
+  expect seen.count(look => look == :lit) >= 5 and seen.count(look => look == :dark) >= 5
+}
+
+test "the water stops where the pond's tiles do" {
+  set_time_limit(120s)
+  player = each(scenes).open()
+  scan = Scan(player.tab)
+  shape = player.tiling.shape
+  steps = steps_from(player.tiling.pond, player.middle())
+  var stones = 0
+  for tile, around in player.tiling.pond.neighbors {
+    if around.size == shape.sides { continue }
+    for side in 0..shape.sides {
+      beyond = player.on_tile(tile, plane.outward(shape.stride(), shape.bearing(F64(side))))
+      is_water = around.any(other => plane.distance(player.sees(other), beyond) < 0.01)
+      if is_water or scan.dial.unit_at(beyond) < 6.0 { continue }
+
+      // The bank is only painted for five rings around the middle of the view.
+      if steps[tile] >= 5 and scan.color_at(beyond).a == 0 { continue }
+      expect (tile, side, scan.look_at(beyond)) == (tile, side, :moss)
+      stones += 1
+    }
+  }
+
+  expect stones >= 5
+}
+
+test "each lit tile under ten pixels wide has a lamp, and the rest of the rim is dark" {
+  set_time_limit(120s)
+  scene = each(scenes)
+  player = scene.open()
+  scan = Scan(player.tab)
+  var far_off = List<Point>()
+  for tile, is_lit in scene.lit(player.tiling) {
+    if is_lit and scan.dial.unit_at(player.sees(tile)) < 10.0 { far_off.push(player.sees(tile)) }
+  }
+
+  // A lamp may be a quarter of a degree from its tile, which is a pixel or two.
+  for seen in far_off {
+    expect [0.0, -0.003, 0.003].any(slip => is_lamp_at(scan, seen.angle() + slip))
+  }
+
+  bare = List.filled_by(360, degree => F64(degree) * tau / 360.0).filter(angle => {
+    far_off.all(seen => (seen / plane.polar(1.0, angle)).angle().abs() > 0.015)
+  })
+
+  expect bare.filter(angle => is_lamp_at(scan, angle)) == []
+  expect not far_off.is_empty() and not bare.is_empty()
+}
+
+// This looks at a lamp's inner end, since a far-off clue may cover the rest.
+fn is_lamp_at(scan: Scan, angle: F64) -> Bool {
+  scan.look_at(plane.polar(1.0 + 2.0 / scan.dial.radius(), angle)) == :lit
+}
