@@ -1,8 +1,9 @@
 // Reads the canvas back, tile by tile and all the way round the rim, in each kind of pond.
 import math { tau }
-import test_tabs { css, wait }
+import test_tabs { TestColor, css, wait }
 import ./geometry/plane { Point }
 import ./geometry/waters { Water }
+import ./numerals { digits_on }
 import ./playing { Look, Player, Scan }
 import ./rules/distance { steps_from }
 import ./rules/pond { Tile }
@@ -110,4 +111,41 @@ test "each lit tile under ten pixels wide has a lamp, and the rest of the rim is
 // This looks at a lamp's inner end, since a far-off clue may cover the rest.
 fn is_lamp_at(scan: Scan, angle: F64) -> Bool {
   scan.look_at(plane.polar(1.0 + 2.0 / scan.dial.radius(), angle)) == :lit
+}
+
+// From the lake's last tile, these are 1 to 12 steps away, which is as far as any pond goes.
+const last_tile = 1624
+const ever_further: List<Tile> = [616, 231, 84, 28, 7, 0, 2, 12, 40, 114, 308, 816]
+
+const pad_ink = TestColor { r: 26, g: 16, b: 48 }
+const bead_ink = TestColor { r: 58, g: 37, b: 0 }
+
+test "every answer from 1 to 12 is written on its own tile's pad" {
+  set_time_limit(120s)
+  var player = Player.resumed(:lake, last_tile, ever_further)
+  for row, tile in ever_further {
+    player.go_to_clue(row, tile)
+    expect digits_on(Scan(player.tab), plane.origin, 0.2, pad_ink) == "{row + 1}"
+  }
+}
+
+test "a far-off clue's answer is written on the rim" {
+  steps = each(2, 11)
+  tile = ever_further[steps - 1]
+  player = Player.resumed(:lake, last_tile, [tile])
+
+  // Its digits are only eight pixels high, so this needs a sharp screen.
+  player.tab.resize(1280, 800, pixel_ratio: 3.0)
+  wait(100ms)
+  scan = Scan(player.tab)
+  rim = scan.dial.rim() / scan.dial.radius()
+  center = plane.polar(1.0 + rim * 0.56, player.sees(tile).angle())
+  expect digits_on(scan, center, rim * 0.41, pad_ink) == "{steps}"
+}
+
+test "a bead that's ten steps from the fish says so" {
+  var player = Player.resumed(:lake, last_tile, [816, last_tile])
+  for _ in 0..2 { player.drag(player.sees(114).within(0.85), plane.origin) }
+  expect player.middle() == 114
+  expect digits_on(Scan(player.tab), plane.origin, 0.11, bead_ink) == "10"
 }
