@@ -23,6 +23,11 @@ pub fn Logbook.new() -> Logbook { Logbook { catches: Map() } }
 pub fn Logbook.add(edit self, entry: Catch) {
   claim every link, earlier in old @catches { @catches.get(link) == earlier }
 
+  // A first catch is filed, and nothing else is.
+  spec own_link = entry.puzzle.query()
+  claim @catches.get(own_link) == ((old @catches).get(own_link) else entry)
+  claim every link, _ in @catches { link == own_link or (old @catches).has(link) }
+
   link = entry.puzzle.query()
   if not @catches.has(link) { @catches[link] = entry }
 }

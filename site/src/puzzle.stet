@@ -16,6 +16,11 @@ pub fn from_address(water: Str?, number: Str?) -> Puzzle? {
 
 pub fn Puzzle.query(self) -> Text { "?pond={@water.name}&fish={@number}" }
 
+// The two parts of a puzzle's link give that same puzzle.
+pub proof fn link_reads_back(puzzle: Puzzle) {
+  claim from_address(puzzle.water.name, "{puzzle.number}") == puzzle
+}
+
 // The number is scrambled, so that an address doesn't give the fish away.
 pub fn Puzzle.fish_in(self, pond: Pond) -> Tile {
   claim pond.has(result)
