@@ -7,16 +7,16 @@ import ./playing { Scan }
 const shape_width = 5
 const shape_height = 7
 
-// There are two of the digit 1, since only some fonts give it a foot.
-const digits = "01123456789"
+// The digits 1 and 5 have two each, since they differ most from font to font.
+const digits = "011234556789"
 const shapes: List<Text> = [
-  ".###. ###.. ..### ####. ####. ...#. ##### .###. ##### .###. .###.",
-  "##.## ..#.. ##### ...## ...## ..##. ##... ##... ...## ##.## ##.##",
-  "##.## ..#.. ...## ...## ...## .#.#. ####. ####. ...#. ##.## ##.##",
-  "##.## ..#.. ...## ..##. .###. #..#. ...## ##.## ..##. .###. ##.##",
-  "##.## ..#.. ...## .##.. ...## ##### ...## ##.## ..#.. ##.## .####",
-  "##.## ..#.. ...## ##... ...## ...#. ...## ##.## .##.. ##.## ...##",
-  ".###. ##### ...## ##### ####. ...#. ####. .###. .##.. .###. .###.",
+  ".###. ###.. ..### ####. ####. ...#. ##### ##### .###. ##### .###. .###.",
+  "##.## ..#.. ##### ...## ...## ..##. ##... ##... ##... ...## ##.## ##.##",
+  "##.## ..#.. ...## ...## ...## .#.#. ####. ##... ##... ...#. ##.## ##.##",
+  "##.## ..#.. ...## ..##. .###. #..#. ...## ##### ##### ..##. .###. ##.##",
+  "##.## ..#.. ...## .##.. ...## ##### ...## ...## ##.## ..#.. ##.## .####",
+  "##.## ..#.. ...## ##... ...## ...#. ...## #..## ##.## .##.. ##.## ...##",
+  ".###. ##### ...## ##### ####. ...#. ####. .###. .###. .##.. .###. .###.",
 ]
 
 // The points that are looked at, across and down.

@@ -1,11 +1,14 @@
 // Reads the canvas back, tile by tile and all the way round the rim, in each kind of pond.
+import json
 import math { tau }
 import test_tabs { TestColor, css, wait }
 import ./geometry/plane { Point }
 import ./geometry/waters { Water }
 import ./numerals { digits_on }
 import ./playing { Look, Player, Scan }
+import ./round { Progress }
 import ./rules/distance { steps_from }
+import ./rules/forecast { streams }
 import ./rules/pond { Tile }
 
 with test_tabs
@@ -25,11 +28,15 @@ fn Scene.open(self) -> Player {
   var player = Player.resumed(@water, @fish, @asked)
   player.go_to_clue(0, @asked[0])
   player.drag(plane.origin, @by)
+  point_at_first_clue(player)
+  player
+}
 
-  // Pointing at a clue takes away the routes, which would cross the tiles' centers.
+// This takes away the routes, which would cross the tiles' centers.
+fn point_at_first_clue(player: Player) {
+  player.tab.hover(playing.pond())
   player.tab.hover(css(".clues li:first-child button"))
   wait(100ms)
-  player
 }
 
 // This is worked out from the rule, and not by a Hunt.
@@ -38,10 +45,8 @@ fn Scene.lit(self, tiling: Tiling) -> List<Bool> {
   List.filled_by(tiling.pond.size(), tile => counts.all(steps => steps[tile] == steps[@fish]))
 }
 
-test "each tile that can be seen is painted lit or dark, right out to its corners" {
-  set_time_limit(120s)
-  scene = each(scenes)
-  player = scene.open()
+// Checks each tile that's wide enough to read, and returns how they looked.
+fn expect_painted(scene: Scene, player: Player) -> List<Look> {
   scan = Scan(player.tab)
   shape = player.tiling.shape
   var seen = List<Look>()
@@ -58,7 +63,30 @@ test "each tile that can be seen is painted lit or dark, right out to its corner
     }
   }
 
+  seen
+}
+
+test "each tile that can be seen is painted lit or dark, right out to its corners" {
+  set_time_limit(120s)
+  scene = each(scenes)
+  seen = expect_painted(scene, scene.open())
   expect seen.count(look => look == :lit) >= 5 and seen.count(look => look == :dark) >= 5
+}
+
+test "after a change of pond, the canvas shows the hunt that's saved, and so does a reload" {
+  set_time_limit(120s)
+  player = Player { ..Player(:pool, 9), tiling: Water.marsh.tiling() }
+  player.tab.click("Marsh")
+  player.click(7)
+  save = json.decode<Progress>(player.tab.stored(:tab, "hunt") else "")
+  expect save.puzzle.water == :marsh and save.asked == [7]
+  fish = save.puzzle.fish_in(player.tiling.pond)
+  for _ in 0..2 {
+    point_at_first_clue(player)
+    seen = expect_painted(Scene { water: :marsh, fish, asked: [7], by: plane.origin }, player)
+    expect seen.has(:lit) and seen.has(:dark)
+    player.tab.reload()
+  }
 }
 
 test "the water stops where the pond's tiles do" {
@@ -113,6 +141,40 @@ fn is_lamp_at(scan: Scan, angle: F64) -> Bool {
   scan.look_at(plane.polar(1.0 + 2.0 / scan.dial.radius(), angle)) == :lit
 }
 
+test "a line is drawn across each edge that a stream crosses, and across no other" {
+  scene = Scene { water: :marsh, fish: 2, asked: [1], by: Point { y: 0.1 } }
+  player = scene.open()
+  player.hover(2)
+  wait(100ms)
+  scan = Scan(player.tab)
+  is_lit = scene.lit(player.tiling)
+  lit = List.filled_by(is_lit.size, tile => tile).filter(tile => is_lit[tile])
+  found = streams(player.tiling.pond, lit, 2)
+  is_plain = List.filled_by(is_lit.size, tile => scan.dial.unit_at(player.sees(tile)) >= 25.0)
+  var lines = 0
+  for tile, around in player.tiling.pond.neighbors {
+    if not is_plain[tile] or scene.asked.has(tile) { continue }
+    for other in around.filter(it => is_plain[it]) {
+      is_crossed =
+        found.any(it => (it.from, it.to) == (tile, other) or (it.to, it.from) == (tile, other))
+      expect (tile, other, is_stream_between(scan, player.sees(tile), player.sees(other)))
+        == (tile, other, is_crossed)
+      if is_crossed { lines += 1 }
+    }
+  }
+
+  expect lines >= 12
+}
+
+// A thin line is hardly paler than the shine on a lit tile, so this compares it with what's beside
+// it.
+fn is_stream_between(scan: Scan, start: Point, end: Point) -> Bool {
+  on_line = plane.between(start, end, 0.35)
+  sideways = plane.polar(1.0 / scan.dial.radius(), (end - start).angle() + tau / 4.0)
+  reds = [-4.0, -0.7, 0.0, 0.7, 4.0].map(pixels => scan.color_at(on_line + sideways * pixels).r)
+  reds[1..4].any(red => red > max(reds[0], reds[4]) + 30)
+}
+
 // From the lake's last tile, these are 1 to 12 steps away, which is as far as any pond goes.
 const last_tile = 1624
 const ever_further: List<Tile> = [616, 231, 84, 28, 7, 0, 2, 12, 40, 114, 308, 816]
@@ -135,7 +197,7 @@ test "a far-off clue's answer is written on the rim" {
   player = Player.resumed(:lake, last_tile, [tile])
 
   // Its digits are only eight pixels high, so this needs a sharp screen.
-  player.tab.resize(1280, 800, pixel_ratio: 3.0)
+  player.tab.resize(1300, 820, pixel_ratio: 3.0)
   wait(100ms)
   scan = Scan(player.tab)
   rim = scan.dial.rim() / scan.dial.radius()
