@@ -9,6 +9,7 @@ const shape_height = 7
 
 // The digits 1 and 5 have two each, since they differ most from font to font.
 const digits = "011234556789"
+
 const shapes: List<Text> = [
   ".###. ###.. ..### ####. ####. ...#. ##### ##### .###. ##### .###. .###.",
   "##.## ..#.. ##### ...## ...## ..##. ##... ##... ##... ...## ##.## ##.##",

@@ -29,8 +29,6 @@ pub fn Round.new(saved: Progress) -> Round {
   fish = saved.puzzle.fish_in(tiling.pond)
   var hunt = Hunt(tiling.pond, fish)
   for at, tile in saved.asked {
-    invariant identical(hunt.pond, tiling.pond) and hunt.hiding_place() == fish
-    invariant every clue in hunt.clues { saved.asked.has(clue.tile) }
     invariant if hunt.could_ask(saved.asked) { hunt.questions() == saved.asked[..at] }
 
     if hunt.pond.has(tile) { _ = hunt.ask(tile) }
@@ -69,9 +67,6 @@ pub fn Round.progress(self) -> Progress {
 // The same pond, fish, clues and lit tiles come back from a save.
 pub proof fn replays_to_itself(round: Round) {
   claim if Round(round.progress()) returns reloaded { identical(reloaded, round) }
-
-  prove round.progress().asked == round.hunt.questions()
-  prove round.hunt.could_ask(round.hunt.questions())
 
   if Round(round.progress()) returns reloaded {
     same_questions_same_hunt(reloaded.hunt, round.hunt)

@@ -64,21 +64,12 @@ pub fn streams(pond: Pond, lit: [Tile], asked: Tile) -> List<Stream> {
 
   steps = steps_from(pond, asked)
   var loads = List.filled(pond.size(), 0)
-  for at, tile in lit {
-    invariant loads.size == pond.size()
-    invariant every other, load in loads { load == Int(lit[..at].has(other)) }
-
-    loads[tile] = 1
-  }
+  for tile in lit { loads[tile] = 1 }
 
   // Working inward means that a tile's load is complete before it's passed on.
-  var inward = List.filled_by(pond.size(), tile => tile)
-  prove every tile in 0..pond.size() { inward[tile] == tile and inward.has(tile) }
-  inward.sort_by(tile => -steps[tile])
-  prove every tile in 0..pond.size() { inward.has(tile) }
+  inward = List.filled_by(pond.size(), tile => tile).sorted_by(tile => -steps[tile])
   var found = List<Stream>()
   for at, tile in inward {
-    invariant loads.size == pond.size()
     invariant every other, load in loads {
       load >= 0 and load == Int(lit.has(other)) + outflow(found, other)
     }
@@ -105,9 +96,7 @@ pub fn streams(pond: Pond, lit: [Tile], asked: Tile) -> List<Stream> {
     found.push(Stream { from: closer, to: tile, load: loads[tile] })
   }
 
-  prove every tile in inward { loads[tile] == 0 or tile == asked or arrives(found, tile) }
   prove every tile in 0..pond.size() { loads[tile] == 0 or tile == asked or arrives(found, tile) }
-  prove every tile in lit { outflow(found, tile) >= 0 }
   prove every tile in lit { loads[tile] > 0 }
   found
 }

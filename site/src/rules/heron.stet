@@ -33,8 +33,6 @@ pub fn play(hunt: Hunt) -> Hunt {
 
   var own = hunt.restarted()
   while not own.is_won() {
-    invariant identical(own.pond, hunt.pond) and own.hiding_place() == hunt.hiding_place()
-    invariant asks_only_lit_tiles(own)
     decreases if own.is_won() { 0 } else { own.lit.count(is_lit => is_lit) + 1 }
 
     if not own.ask(choice(own.pond, own.lit_tiles())) { panic("a lit tile hasn't been asked") }

@@ -1,5 +1,6 @@
 // One hunt for the fish: where it hides, what has been asked, and which tiles are still possible.
 import ./distance { steps_from }
+import ./hunt_lemmas { counts_lit, same_answers_leave_the_same }
 import ./pond { Pond, Tile }
 
 // The answer that a tile gave, and how many tiles that `left` lit. A tile gives only one.
@@ -35,7 +36,7 @@ pub spec fn agrees(pond: Pond, clue: Clue, tile: Tile) -> Bool {
 }
 
 // How many tiles agree with all of these clues.
-spec fn left_by(pond: Pond, clues: [Clue]) -> Int {
+pub spec fn left_by(pond: Pond, clues: [Clue]) -> Int {
   range_list(0, pond.size()).count(tile => clues.all(clue => agrees(pond, clue, tile)))
 }
 
@@ -88,8 +89,6 @@ pub fn Hunt.ask(edit self, tile: Tile) -> Bool {
   @lit = List.filled_by(@lit.size, other => @lit[other] and steps[other] == answer)
   @clues.push(Clue { tile, steps: answer, left: @lit.count(is_lit => is_lit) })
   proof counts_lit(@pond, @clues, @lit)
-  prove every at in 0..@clues.size - 1 { @clues[..at + 1] == (old @clues)[..at + 1] }
-  prove @clues[..@clues.size] == @clues
   true
 }
 
@@ -141,39 +140,7 @@ pub proof fn same_questions_same_hunt(one: Hunt, other: Hunt) {
   require one.questions() == other.questions()
   claim identical(one, other)
 
-  prove one.clues.size == other.clues.size
-  prove every at, clue in one.clues {
-    clue.tile == one.questions()[at]
-      and clue.tile == other.clues[at].tile
-      and clue.steps == other.clues[at].steps
-  }
-
   prove every at, clue in one.clues { clue.left == other.clues[at].left } by {
     same_answers_leave_the_same(one.pond, one.clues[..at + 1], other.clues[..at + 1])
   }
-
-  prove one.clues == other.clues
-}
-
-proof fn counts_lit(pond: Pond, clues: [Clue], lit: [Bool]) {
-  require lit.size == pond.size() and clues.all(clue => pond.has(clue.tile))
-  require every tile, is_lit in lit { is_lit == clues.all(clue => agrees(pond, clue, tile)) }
-  claim lit.count(is_lit => is_lit) == left_by(pond, clues)
-
-  prove lit == range_list(0, pond.size()).map(tile => clues.all(clue => agrees(pond, clue, tile)))
-}
-
-proof fn same_answers_leave_the_same(pond: Pond, one: [Clue], other: [Clue]) {
-  require one.size == other.size
-  require every at, clue in one {
-    pond.has(clue.tile) and clue.tile == other[at].tile and clue.steps == other[at].steps
-  }
-
-  claim left_by(pond, one) == left_by(pond, other)
-
-  count_same(
-    range_list(0, pond.size()),
-    tile => one.all(clue => agrees(pond, clue, tile)),
-    tile => other.all(clue => agrees(pond, clue, tile)),
-  )
 }
