@@ -87,3 +87,29 @@ test "a broken link or a damaged save still gives a game" {
   tab.visit("/")
   expect tab.count(css(".clue")) == 1
 }
+
+test "a link doesn't take the place of a hunt that's half done, unless the player says so" {
+  player = Player(:pool, 9)
+  player.click(0)
+  player.tab.visit("/?pond=lake&fish=42")
+  expect player.clues() == ["2 Hot at tile 1 21 left"]
+  player.tab.click("Keep looking")
+  player.click(1)
+  player.tab.reload()
+  expect player.headline() == "4 tiles could hide it"
+
+  player.tab.click("Hide a new fish")
+  expect player.headline() == "1,625 tiles could hide it"
+  player.tab.reload()
+  player.tab.click("Ask tile 1")
+  expect player.news() == "The fish is 4 steps from tile 1."
+  expect player.tab.address() == "/?pond=lake&fish=42"
+}
+
+test "a link opens at once if there's nothing to lose" {
+  player = Player.resumed(:pool, 9, each([], [0, 9]))
+  player.tab.visit("/?pond=lake&fish=42")
+  expect player.headline() == "1,625 tiles could hide it"
+  player.tab.click("Ask tile 1")
+  expect player.news() == "The fish is 4 steps from tile 1."
+}
