@@ -17,6 +17,15 @@ pub live tiling = @round.tiling
 pub live hunt = @round.hunt
 pub live lit_tiles = @hunt.lit_tiles()
 
+// The page shows the hunt that's saved, so the next save can't erase clues behind the player's
+// back. Only a damaged save lists a tile that can't be asked.
+tested claim if @saved.value is some(kept) {
+  kept.puzzle == @current
+    and (every tile in kept.asked {
+      @hunt.clue_at(tile) is not none or @hunt.is_won() or not @hunt.pond.has(tile)
+    })
+}
+
 fn linked_puzzle() -> Puzzle? { from_address(router.query("pond"), router.query("fish")) }
 
 fn opening() -> Round {
