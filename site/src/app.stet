@@ -11,11 +11,13 @@ import ./game
 import ./geometry/dial { Dial }
 import ./keys
 import ./masthead { Masthead }
+import ./moves
 import ./panel { Actions, Clues, Standing, Tips }
 import ./pond_picker { PondPicker }
 import ./pond_view { PondView }
 import ./rivalry
 import ./round { Round }
+import ./rules/hunt { Hunt }
 import ./wording { score_words }
 
 const config = site.Config { base: "./" }
@@ -23,7 +25,10 @@ const config = site.Config { base: "./" }
 // However the view moves, the hunt stays as it was. A round is only made or changed by the three
 // calls below, and these claims cover every handler, action and task, even one that's added later.
 claim never uses Round.new except [game.opening]
-claim never uses Round.begin except [PondPicker, CatchView]
+claim never uses Round.begin except [PondPicker, CatchView, moves.follow_link]
+
+// A hunt that's half done is only given up once the player has said yes.
+claim before Round.begin(_, _) { Hunt.is_half_done returned false or dialog.confirm returned true }
 
 // A question takes a tap on that tile, the A key, or else Enter, Space or the Ask button.
 claim before Round.ask(_, tile) {

@@ -26,15 +26,11 @@ tested claim if @saved.value is some(kept) {
     })
 }
 
-fn linked_puzzle() -> Puzzle? { from_address(router.query("pond"), router.query("fish")) }
+pub fn linked_puzzle() -> Puzzle? { from_address(router.query("pond"), router.query("fish")) }
 
+// A saved hunt comes before a link, which has to replace it as any new fish would.
 fn opening() -> Round {
-  linked = linked_puzzle()
-  if @saved.value is some(earlier) {
-    if linked is none or linked == earlier.puzzle { return Round(earlier) }
-  }
-
-  Round(Progress { puzzle: linked else fresh(:pond) })
+  Round(@saved.value else Progress { puzzle: linked_puzzle() else fresh(:pond) })
 }
 
 pub fn begin(next: Puzzle) {
@@ -44,7 +40,7 @@ pub fn begin(next: Puzzle) {
   save()
 
   // Otherwise a reload would go back to the link's fish.
-  if linked_puzzle() is not none { router.replace("?") }
+  if linked_puzzle() is some(linked) and linked != next { router.replace("?") }
 }
 
 // Returns none if there was nothing to learn by asking.

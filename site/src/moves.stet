@@ -7,7 +7,7 @@ import ./finale
 import ./game
 import ./geometry/dial { Tap }
 import ./geometry/waters { Water }
-import ./puzzle
+import ./puzzle { Puzzle }
 import ./rivalry
 import ./rules/heron
 import ./rules/pond { Tile }
@@ -45,13 +45,23 @@ pub fn show_hint() {
   viewpoint.visit(heron.choice(game.hunt.pond, game.lit_tiles))
 }
 
-pub action new_fish(water: Water) {
+pub fn new_fish(water: Water) { switch_to(puzzle.fresh(water), "Your clues will go with it.") }
+
+fn follow_link() {
+  if game.linked_puzzle() is some(linked) and linked != game.current {
+    switch_to(linked, "This link is for another fish. Your clues will go with the old one.")
+  }
+}
+
+task arrive { follow_link() }
+
+action switch_to(next: Puzzle, warning: Text) {
   skip if running
 
-  if not game.hunt.clues.is_empty() and not game.hunt.is_won() {
+  if game.hunt.is_half_done() {
     is_sure = await dialog.confirm(
       "Let this fish go?",
-      detail: "Your clues will go with it.",
+      detail: warning,
       accept: "Hide a new fish",
       decline: "Keep looking",
     )
@@ -63,7 +73,7 @@ pub action new_fish(water: Water) {
   finale.reset()
   surface.reset()
   viewpoint.reset()
-  game.begin(puzzle.fresh(water))
+  game.begin(next)
 }
 
 pub action copy_challenge() {

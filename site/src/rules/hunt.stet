@@ -105,6 +105,13 @@ pub fn Hunt.is_won(self) -> Bool {
   @clues.any(clue => clue.steps == 0)
 }
 
+// Whether there are clues to lose.
+pub fn Hunt.is_half_done(self) -> Bool {
+  claim result == (@clues.size > 0 and not @questions().has(@fish))
+
+  not @clues.is_empty() and not @is_won()
+}
+
 // Where the fish is. That's a secret until it has been caught.
 pub fn Hunt.caught_at(self) -> Tile? {
   claim result == if @is_won() { some(@fish) } else { none }
