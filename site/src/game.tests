@@ -113,3 +113,39 @@ test "a link opens at once if there's nothing to lose" {
   player.tab.click("Ask tile 1")
   expect player.news() == "The fish is 4 steps from tile 1."
 }
+
+// Back may bring a page out of the browser's cache, with whatever it had in memory. It then hears
+// of what later pages in its tab have saved. A test's browser has no such cache, so this stands in.
+fn come_back_to(player: Player, save: Str) {
+  player.tab.store(:tab, "hunt", save)
+  player.tab.fire_event(css("main"), "storage")
+  wait(100ms)
+}
+
+test "a page that Back restores has the clues that were found since it was left" {
+  player = Player(:pool, 9)
+  player.click(0)
+  come_back_to(player, `{"puzzle":{"water":"pool","number":37},"asked":[0,1,11]}`)
+  player.click(8)
+  player.tab.reload()
+  expect player.clues() == [
+    "2 Hot at tile 1 21 left",
+    "1 Scalding at tile 2 4 left",
+    "2 Hot at tile 12 2 left",
+    "1 Scalding at tile 9 1 left",
+  ]
+}
+
+test "a page that Back restores keeps a later hunt, even one in a smaller pond" {
+  var player = Player.resumed(:lake, 700, [701, 700])
+  player.go_to_clue(0, 701)
+  come_back_to(player, `{"puzzle":{"water":"pool","number":37},"asked":[0]}`)
+  player.tab.click("Keep looking")
+  expect player.clues() == ["2 Hot at tile 1 21 left"] and player.middle() == 0
+  player.tab.press("right")
+  player.tab.press("a")
+  player.tab.press("n")
+  player.tab.press("n")
+  player.tab.press("a")
+  expect player.route_words() == "The gold route is a shortest one from tile 1: 2 steps."
+}
