@@ -22,13 +22,19 @@ import ./wording { score_words }
 
 const config = site.Config { base: "./" }
 
-// However the view moves, the hunt stays as it was. A round is only made or changed by the three
-// calls below, and these claims cover every handler, action and task, even one that's added later.
+// However the view moves, the hunt stays as it was. A round is only made or changed by `new`,
+// `begin` and `ask`, and these claims cover every handler, action and task, even one that's added
+// later.
 claim never uses Round.new except [game.opening]
 claim never uses Round.begin except [PondPicker, CatchView, moves.follow_link]
 
+// The page only starts from its save as it opens, or on hearing that the save has changed.
+claim never uses game.opening except [game.round, game.saved]
+
 // A hunt that's half done is only given up once the player has said yes.
-claim before Round.begin(_, _) { Hunt.is_half_done returned false or dialog.confirm returned true }
+claim before Round.begin(_, _) {
+  Hunt.is_half_done returned false or dialog.confirm returned true
+}
 
 // A question takes a tap on that tile, the A key, or else Enter, Space or the Ask button.
 claim before Round.ask(_, tile) {

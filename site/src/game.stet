@@ -1,13 +1,15 @@
 // The hunt that's under way, and the pond that it's in.
 import router
 import storage
+import ./moves
 import ./puzzle { Puzzle, fresh, from_address }
 import ./round { Progress, Round }
 import ./rules/hunt { Clue }
 import ./rules/pond { Tile }
 
-// Each tab has a hunt of its own, which outlasts a reload.
-live saved = storage.slot<Progress?>("hunt", none, area: :tab)
+// Each tab has a hunt of its own, which outlasts a reload. A page that Back or Forward brings out
+// of the browser's cache may find that another has played on.
+live saved = storage.slot<Progress?>("hunt", none, area: :tab, on.outside_change: moves.catch_up())
 
 var round = opening()
 
@@ -32,6 +34,8 @@ pub fn linked_puzzle() -> Puzzle? { from_address(router.query("pond"), router.qu
 fn opening() -> Round {
   Round(@saved.value else Progress { puzzle: linked_puzzle() else fresh(:pond) })
 }
+
+pub fn reopen() { @round = opening() }
 
 pub fn begin(next: Puzzle) {
   claim after Round.begin(_, _) returned _ { save called }

@@ -149,3 +149,13 @@ test "a page that Back restores keeps a later hunt, even one in a smaller pond" 
   player.tab.press("a")
   expect player.route_words() == "The gold route is a shortest one from tile 1: 2 steps."
 }
+
+test "clues that couldn't be saved outlast news from another tab" {
+  player = Player.resumed(:pool, 9, [0])
+  player.tab.set_storage_full(true)
+  player.click(1)
+  player.tab.store(:local, "muted", "true")
+  player.tab.fire_event(css("main"), "storage")
+  wait(100ms)
+  expect player.clues() == ["2 Hot at tile 1 21 left", "1 Scalding at tile 2 4 left"]
+}

@@ -45,7 +45,9 @@ pub fn show_hint() {
   viewpoint.visit(heron.choice(game.hunt.pond, game.lit_tiles))
 }
 
-pub fn new_fish(water: Water) { switch_to(puzzle.fresh(water), "Your clues will go with it.") }
+pub fn new_fish(water: Water) {
+  switch_to(puzzle.fresh(water), "Your clues will go with it.")
+}
 
 fn follow_link() {
   if game.linked_puzzle() is some(linked) and linked != game.current {
@@ -54,6 +56,13 @@ fn follow_link() {
 }
 
 task arrive { follow_link() }
+
+// Starts again from the save, as a reload would.
+pub fn catch_up() {
+  leave_pond()
+  game.reopen()
+  follow_link()
+}
 
 action switch_to(next: Puzzle, warning: Text) {
   skip if running
@@ -68,12 +77,16 @@ action switch_to(next: Puzzle, warning: Text) {
     if not is_sure { return }
   }
 
-  // These all refer to tiles of the old pond.
+  leave_pond()
+  game.begin(next)
+}
+
+// These all refer to tiles of the old pond.
+fn leave_pond() {
   aim.point(:nothing)
   finale.reset()
   surface.reset()
   viewpoint.reset()
-  game.begin(next)
 }
 
 pub action copy_challenge() {
