@@ -55,3 +55,21 @@ test "the Ask button, pressed on the way to a hint, asks the hint's tile" {
   hasty.tab.click("Ask tile {patient.middle() + 1}")
   expect hasty.news().ends_with("from tile {patient.middle() + 1}.")
 }
+
+test "the hint's button, pressed by key, takes the aim from a resting mouse" {
+  player = Player(:pool, 9)
+  player.hover(4)
+  player.tab.press_in("Heron's hint", "enter")
+  wait(2s)
+  player.tab.press("a")
+  expect player.news().ends_with("from tile {player.middle() + 1}.")
+}
+
+test "so do Show lit tiles and a clue in the list" {
+  button = each("Show lit tiles", "Go to tile 2, which said 1 step")
+  player = Player.resumed(:pool, 9, [1])
+  player.hover(4)
+  player.tab.press_in(button, "enter")
+  wait(2s)
+  expect player.middle() == 1 and player.tab.is_visible("Ask tile 2")
+}
