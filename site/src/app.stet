@@ -8,6 +8,7 @@ import ./aim
 import ./catch_view { CatchView }
 import ./forecast_view { Forecast }
 import ./game
+import ./geometry/camera { Camera }
 import ./geometry/dial { Dial }
 import ./keys
 import ./masthead { Masthead }
@@ -44,6 +45,9 @@ claim before Round.ask(_, tile) {
 }
 
 claim never uses aim.confirm except [pond_view.ask_by_key, Forecast]
+
+// Whatever sends the view to a tile aims at it too, wherever the mouse is resting.
+claim before Camera.glide_to(_, _) { aim.point(:nothing) returned _ }
 
 view Page() {
   <main class="game dark" on.keydown={keys.press(event)}>
