@@ -25,25 +25,29 @@ pub fn ask(tile: Tile) {
   }
 }
 
+// The next question is about this tile, and not whichever one slides under a resting mouse.
+fn visit(tile: Tile) {
+  aim.point(:nothing)
+  viewpoint.visit(tile)
+}
+
 pub fn go_to_clue(tile: Tile) {
   is_route = game.hunt.is_won() and game.hunt.caught_at() != tile
-  if is_route { finale.swim_from(tile) } else { viewpoint.visit(tile) }
+  if is_route { finale.swim_from(tile) } else { visit(tile) }
 }
 
 pub fn tap(meaning: Tap) {
   match meaning {
     :ask(tile) => ask(tile)
-    :visit(tile) => viewpoint.visit(tile)
+    :visit(tile) => visit(tile)
     :bank => toasts.show("That's the bank. The fish stays in the water.", duration: 3s)
     :rim => return
   }
 }
 
-pub fn show_lit_tiles() { viewpoint.visit(game.tiling.amid(game.lit_tiles)) }
+pub fn show_lit_tiles() { visit(game.tiling.amid(game.lit_tiles)) }
 
-pub fn show_hint() {
-  viewpoint.visit(heron.choice(game.hunt.pond, game.lit_tiles))
-}
+pub fn show_hint() { visit(heron.choice(game.hunt.pond, game.lit_tiles)) }
 
 pub fn new_fish(water: Water) {
   switch_to(puzzle.fresh(water), "Your clues will go with it.")
