@@ -73,3 +73,17 @@ test "so do Show lit tiles and a clue in the list" {
   wait(2s)
   expect player.middle() == 1 and player.tab.is_visible("Ask tile 2")
 }
+
+test "a key that's held down asks once, though the water coasts on under it" {
+  key = each("a", "enter", "space")
+  player = Player(:lake, 700)
+  player.flick(Point { x: 0.3 })
+  player.tab.key_down(key)
+  for _ in 0..10 {
+    wait(50ms)
+    player.tab.key_repeat(key)
+  }
+
+  player.tab.key_up(key)
+  expect player.clues().size == 1 and player.middle() != 0
+}
