@@ -37,14 +37,16 @@ claim before Round.begin(_, _) {
   Hunt.is_half_done returned false or dialog.confirm returned true
 }
 
-// A question takes a tap on that tile, the A key, or else Enter, Space or the Ask button.
+// A question takes a tap on that tile, the A key, or else Enter, Space or the Ask button. A key
+// has to be pressed afresh for each one.
 claim before Round.ask(_, tile) {
   (Pointers.lift returned true and Dial.read_tap returned :ask(tile))
-    or Listener.press<keys.Action> returned some(:ask)
+    or (any Listener.press<keys.Action>(_, key) returned some(:ask) { not key.repeat })
     or aim.confirm returned tile
 }
 
 claim never uses aim.confirm except [pond_view.ask_by_key, Forecast]
+claim before pond_view.ask_by_key(key) { not key.repeat }
 
 // Whatever sends the view to a tile aims at it too, wherever the mouse is resting.
 claim before Camera.glide_to(_, _) { aim.point(:nothing) returned _ }
