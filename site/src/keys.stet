@@ -35,7 +35,7 @@ pub fn press(event: KeyEvent) {
     :right => viewpoint.step(Point { x: 1.0 })
     :up => viewpoint.step(Point { y: -1.0 })
     :down => viewpoint.step(Point { y: 1.0 })
-    :ask => moves.ask(aim.tile)
+    :ask => if not event.repeat { moves.ask(aim.tile) }
     :next_lit => viewpoint.visit(next_lit())
     :show_lit => moves.show_lit_tiles()
     :hint => moves.show_hint()

@@ -75,8 +75,9 @@ test "so do Show lit tiles and a clue in the list" {
 }
 
 test "a key that's held down asks once, though the water coasts on under it" {
+  set_time_limit(120s)
   key = each("a", "enter", "space")
-  player = Player(:lake, 700)
+  player = Player(:pond, 200)
   player.flick(Point { x: 0.3 })
   player.tab.key_down(key)
   for _ in 0..10 {

@@ -74,8 +74,8 @@ pub view PondView() {
       on.pointerup={lift(event)}
       on.pointercancel={@pointers.cancel(event)}
       on.pointerleave={aim.point(:nothing)}
-      on.keydown.enter={ask_by_key(event)}
-      on.keydown.space.prevent={ask_by_key(event)}
+      on.keydown.enter={if not event.repeat { ask_by_key(event) }}
+      on.keydown.space.prevent={if not event.repeat { ask_by_key(event) }}
       on.wheel={roll(event)}
     ></canvas>
     <Surface/>
