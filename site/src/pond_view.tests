@@ -55,3 +55,26 @@ test "two fingers ask nothing, and one that's on a small tile only brings it clo
   wait(2s)
   expect player.clues().is_empty() and player.middle() == 100
 }
+
+// With no glide to wait for, the second tap lands on a view that the first has already moved. At
+// this spot it finds another tile, which is just large enough to ask.
+test "a double tap on a small tile asks nothing, even for someone who prefers stillness" {
+  player = Player(:marsh, 9)
+  player.tab.resize(390, 800)
+  player.tab.set_reduced_motion(true)
+  wait(100ms)
+  small = in_pixels(player.tab, Point { x: 0.417, y: -0.7 })
+  for _ in 0..2 {
+    player.tab.finger_down(pond(), small.x, small.y)
+    player.tab.finger_up()
+    wait(150ms)
+  }
+
+  expect player.clues().is_empty() and player.middle() != 0
+
+  // A tap in the same place a little later is meant.
+  wait(1s)
+  player.tab.finger_down(pond(), small.x, small.y)
+  player.tab.finger_up()
+  expect player.clues().size == 1
+}
