@@ -12,6 +12,7 @@ import ./viewpoint
 import ./wording { name_of }
 
 var pointers = gestures.Pointers.new()
+var taps = gestures.Taps.new()
 var flick = gestures.Flick.new()
 
 // A press on moving water isn't a question, since it may land on a tile that nobody meant.
@@ -36,7 +37,8 @@ fn move(event: PointerEvent) {
 fn lift(event: PointerEvent) {
   if @pointers.count() == 0 { return }
   if @pointers.lift(event) {
-    if not @was_moving { moves.tap(meaning_of(event)) }
+    // The first of two taps may have moved the view already, if it doesn't glide.
+    if not @taps.is_double(event) and not @was_moving { moves.tap(meaning_of(event)) }
   } else if @pointers.count() == 0 and @flick.speed(event.time_stamp) is some((x, y)) {
     viewpoint.fling(Point { x, y } * 1000.0 / picture.dial.radius())
   }
