@@ -18,6 +18,7 @@ data Scene { water: Water, fish: Tile, asked: List<Tile>, by: Point }
 
 const scenes: List<Scene> = [
   Scene { water: :pond, fish: 150, asked: [6, 20], by: Point { x: 0.3, y: -0.2 } },
+  Scene { water: :marsh, fish: 70, asked: [0], by: Point { x: 0.25 } },
   Scene { water: :marsh, fish: 70, asked: [3, 0], by: Point { x: -0.1 } },
   Scene { water: :marsh, fish: 296, asked: [300], by: Point { y: 0.3 } },
   Scene { water: :lake, fish: 692, asked: [700], by: Point { x: -0.2 } },
@@ -94,7 +95,6 @@ test "the water stops where the pond's tiles do" {
   player = each(scenes).open()
   scan = Scan(player.tab)
   shape = player.tiling.shape
-  steps = steps_from(player.tiling.pond, player.middle())
   var stones = 0
   for tile, around in player.tiling.pond.neighbors {
     if around.size == shape.sides { continue }
@@ -102,9 +102,6 @@ test "the water stops where the pond's tiles do" {
       beyond = player.on_tile(tile, plane.outward(shape.stride(), shape.bearing(F64(side))))
       is_water = around.any(other => plane.distance(player.sees(other), beyond) < 0.01)
       if is_water or scan.dial.unit_at(beyond) < 6.0 { continue }
-
-      // The bank is only painted for five rings around the middle of the view.
-      if steps[tile] >= 5 and scan.color_at(beyond).a == 0 { continue }
       expect (tile, side, scan.look_at(beyond)) == (tile, side, :moss)
       stones += 1
     }
