@@ -4,7 +4,6 @@ import ./aim
 import ./finale
 import ./game
 import ./geometry/dial { Dial }
-import ./geometry/tiling { Tiling }
 import ./paint/bank
 import ./paint/brush { Brush }
 import ./paint/clues
@@ -20,8 +19,7 @@ pub var pixels = 0
 
 pub live dial = Dial { width: @width }
 
-// Five rings of the bank reach to within a few pixels of the rim.
-live bank_patch = Tiling(game.water.shape(), 5)
+live bank_patch = game.water.bank_patch()
 
 pub fn watch_size(canvas: HTMLCanvasElement) {
   ResizeObserver(_ => measure(canvas)).observe(canvas)

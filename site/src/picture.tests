@@ -10,6 +10,7 @@ import ./round { Progress }
 import ./rules/distance { steps_from }
 import ./rules/forecast { streams }
 import ./rules/pond { Tile }
+import ./geometry/tiling { Tiling }
 
 with test_tabs
 

@@ -15,4 +15,7 @@ pub fn Water.shape(self) -> Shape { Shape { sides: @sides, meeting: @meeting } }
 
 pub fn Water.tiling(self) -> Tiling { Tiling(@shape(), @rings) }
 
+// Enough rings of the bank to reach to within a few pixels of the rim.
+pub fn Water.bank_patch(self) -> Tiling { Tiling(@shape(), 5) }
+
 expect Water.all.all(water => water.tiling().pond.size() == water.tiles)
