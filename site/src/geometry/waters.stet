@@ -15,7 +15,10 @@ pub fn Water.shape(self) -> Shape { Shape { sides: @sides, meeting: @meeting } }
 
 pub fn Water.tiling(self) -> Tiling { Tiling(@shape(), @rings) }
 
-// Enough rings of the bank to reach to within a few pixels of the rim.
-pub fn Water.bank_patch(self) -> Tiling { Tiling(@shape(), 5) }
+// Enough rings of the bank to reach to within a few pixels of the rim. Pentagons take one more,
+// since two tiles that share only a corner are two rings apart.
+pub fn Water.bank_patch(self) -> Tiling {
+  Tiling(@shape(), if @meeting > 3 { 6 } else { 5 })
+}
 
 expect Water.all.all(water => water.tiling().pond.size() == water.tiles)
