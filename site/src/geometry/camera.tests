@@ -66,20 +66,33 @@ test "a glide ends exactly on its target, and a fling dies away" {
   expect plane.distance(camera.middle(), tiling.centers[1624]) < 0.000001
 }
 
-test "a tour passes over each tile of its route in turn, and no others" (start: u8, end: u8) {
-  tiling = each(Water.pond, Water.marsh).tiling()
-  tiles = route(tiling.pond, Int(start) % 232, Int(end) % 232)
+fn expect_tour_to_follow_route(tiling: Tiling, start: Tile, end: Tile) {
+  tiles = route(tiling.pond, start, end)
   var camera = Camera()
   camera.center_on(tiling.centers[tiles[0]])
   camera.tour(tiles.map(tile => tiling.centers[tile]), 0.0)
   var passed = List<Tile>()
   while camera.is_moving() {
     camera.advance(tiling, 0.05)
-    tile = tiling.nearest(camera.middle())
+    tile = tiling.tile_at(camera.middle()) else panic("the view stays over the water")
     if passed.last() != tile { passed.push(tile) }
   }
 
   expect passed == tiles
+}
+
+test "a tour passes over each tile of its route in turn, and no others" (start: u8, end: u8) {
+  tiling = each(Water.pond, Water.marsh).tiling()
+  expect_tour_to_follow_route(tiling, Int(start) % 232, Int(end) % 232)
+}
+
+test "so does one from shore to shore, or along it" {
+  water = each(Water.all)
+  tiling = water.tiling()
+  last = water.tiles - 1
+  for back in [1, 2, 5, 13, 34, water.tiles / 3] {
+    expect_tour_to_follow_route(tiling, last, last - back)
+  }
 }
 
 test "a step goes to a neighbor on that side" {
