@@ -37,8 +37,8 @@ claim before Round.begin(_, _) {
   Hunt.is_half_done returned false or dialog.confirm returned true
 }
 
-// A question takes a tap on that tile, the A key, or else Enter, Space or the Ask button. A key
-// has to be pressed afresh for each one.
+// A question takes a tap on that tile, the shortcut, a key on the pond or a control in the
+// forecast. A key has to be pressed afresh. Which keys and controls those are is left to the tests.
 claim before Round.ask(_, tile) {
   (Pointers.lift returned true and Dial.read_tap returned :ask(tile))
     or (any Listener.press<keys.Action>(_, key) returned some(:ask) { not key.repeat })
