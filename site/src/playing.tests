@@ -76,7 +76,16 @@ pub fn Player.new(water: Water, fish: Tile) -> Player {
 
 pub fn Player.in_tab(tab: BrowserTab, water: Water, fish: Tile) -> Player {
   tiling = water.tiling()
-  tab.visit("/?pond={water.name}&fish={number_for(water, tiling, fish)}")
+  follow_link(tab, tiling, Puzzle { water, number: number_for(water, tiling, fish) })
+}
+
+// Opens the link that has this number for its fish.
+pub fn Player.linked(water: Water, number: Int) -> Player {
+  follow_link(open_blank_tab(), water.tiling(), Puzzle { water, number })
+}
+
+fn follow_link(tab: BrowserTab, tiling: Tiling, puzzle: Puzzle) -> Player {
+  tab.visit("/?pond={puzzle.water.name}&fish={puzzle.number}")
   wait(100ms)
   tab.set_frame_rate(20)
   Player { tab, tiling, camera: Camera() }

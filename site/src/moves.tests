@@ -1,0 +1,49 @@
+import test_tabs { wait }
+import ./playing { Player }
+
+with test_tabs
+
+// The view goes straight to each tile, which saves painting the glides.
+fn open_still(water: Water, number: Int) -> Player {
+  player = Player.linked(water, number)
+  player.tab.set_reduced_motion(true)
+  player
+}
+
+// Presses the button, and returns the tile that comes to the middle, as the page numbers it.
+fn show_lit(player: Player) -> Int {
+  player.tab.click("Show lit tiles")
+  wait(200ms)
+  player.middle() + 1
+}
+
+test "Show lit tiles goes to one of them when they're all far from their balance point" {
+  player = open_still(:lake, 7)
+  player.click(0)
+  expect show_lit(player) == 618 and player.is_middle_lit()
+  expect player.clues() == ["6 Cool at tile 1 1,008 left"]
+}
+
+test "it leaves the balance point if they're three steps off, and stays if one is two" {
+  player = open_still(:pool, 7)
+  player.click(0)
+  expect show_lit(player) == 30
+  player.tab.press("c")
+  wait(200ms)
+  player.click(1)
+  expect player.clues() == ["3 Warm at tile 1 56 left", "4 Mild at tile 2 29 left"]
+  expect show_lit(player) == 5 and not player.is_middle_lit()
+}
+
+test "the L key does the same, wherever the view is" {
+  player = open_still(:marsh, 36)
+  for tile in [0, 1, 6] { player.click(tile) }
+  expect player.headline() == "144 tiles could hide it"
+  for key_before in ["c", "h", "left"] {
+    player.tab.press(key_before)
+    wait(200ms)
+    player.tab.press("l")
+    wait(200ms)
+    expect player.middle() + 1 == 277
+  }
+}
