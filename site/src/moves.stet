@@ -6,6 +6,7 @@ import ./aim
 import ./finale
 import ./game
 import ./geometry/dial { Tap }
+import ./geometry/tiling { Tiling }
 import ./geometry/waters { Water }
 import ./puzzle { Puzzle }
 import ./rivalry
@@ -45,7 +46,11 @@ pub fn tap(meaning: Tap) {
   }
 }
 
-pub fn show_lit_tiles() { visit(game.tiling.amid(game.lit_tiles)) }
+pub fn show_lit_tiles() {
+  claim before visit(tile) { Tiling.lookout returned tile }
+
+  visit(game.tiling.lookout(game.lit_tiles))
+}
 
 pub fn show_hint() { visit(heron.choice(game.hunt.pond, game.lit_tiles)) }
 

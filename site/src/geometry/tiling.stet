@@ -1,5 +1,6 @@
 // Lays regular tiles in rings around a first one, and remembers where each of them lies.
 import math { pi, tau }
+import ../rules/distance { steps_from }
 import ../rules/pond { Pond, Tile }
 import ./plane { Isometry, Point, origin }
 
@@ -99,8 +100,18 @@ pub fn Tiling.tile_at(self, point: Point) -> Tile? {
   if around.all(center => gap <= plane.distance(point, center) + 0.000001) { tile } else { none }
 }
 
-// The tile at the balance point of these ones, which is the best place to see them all from.
-pub fn Tiling.amid(self, tiles: [Tile]) -> Tile {
+// Where to go to see these tiles.
+pub fn Tiling.lookout(self, tiles: [Tile]) -> Tile {
+  require not tiles.is_empty() and tiles.all(tile => @pond.has(tile))
+
+  // Nobody is left looking at dark water.
+  claim @pond.has(result) and (any tile in tiles { steps_from(@pond, result)[tile] <= 2 })
+
+  @amid(tiles)
+}
+
+// The tile at the balance point of these ones.
+fn Tiling.amid(self, tiles: [Tile]) -> Tile {
   require not tiles.is_empty()
 
   // Points can be averaged once they're lifted onto the hyperboloid that the disk is a map of.

@@ -1,4 +1,5 @@
 import ../rules/distance { steps_from }
+import ../rules/hunt { Hunt }
 import ./waters { Water }
 
 fn ring_sizes(water: Water) -> List<Int> {
@@ -60,4 +61,20 @@ test "the tile amid a ring is the one that it surrounds" {
   tiling = Water.lake.tiling()
   expect tiling.amid(tiling.pond.neighbors[300]) == 300
   expect tiling.amid([1624]) == 1624
+}
+
+// Drawn numbers are mostly small, which puts the fish near the shore and the questions far from it.
+test "at each stage of a hunt, a lit tile is within two steps of the lookout" (
+  fish: u16,
+  questions: List<u16>,
+) {
+  set_time_limit(120s)
+  tiling = each(Water.all).tiling()
+  size = tiling.pond.size()
+  var hunt = Hunt(tiling.pond, size - 1 - Int(fish) % size)
+  for question in questions {
+    _ = hunt.ask(Int(question) % size)
+    steps = steps_from(tiling.pond, tiling.lookout(hunt.lit_tiles()))
+    expect hunt.lit_tiles().any(tile => steps[tile] <= 2)
+  }
 }
