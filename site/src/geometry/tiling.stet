@@ -100,14 +100,27 @@ pub fn Tiling.tile_at(self, point: Point) -> Tile? {
   if around.all(center => gap <= plane.distance(point, center) + 0.000001) { tile } else { none }
 }
 
-// Where to go to see these tiles.
+// Where to go to see these tiles. Their balance point shows the most of them, unless they're all so
+// far from it that they look too small.
 pub fn Tiling.lookout(self, tiles: [Tile]) -> Tile {
   require not tiles.is_empty() and tiles.all(tile => @pond.has(tile))
+  spec away = steps_from(@pond, @amid(tiles))
+  claim if tiles.any(tile => away[tile] <= 2) {
+    result == @amid(tiles)
+  } else {
+    tiles.has(result)
+      and (every tile in tiles {
+        away[result] < away[tile] or (away[result] == away[tile] and result <= tile)
+      })
+  }
 
   // Nobody is left looking at dark water.
   claim @pond.has(result) and (any tile in tiles { steps_from(@pond, result)[tile] <= 2 })
 
-  @amid(tiles)
+  balance = @amid(tiles)
+  steps = steps_from(@pond, balance)
+  closest = tiles.min_by(tile => (steps[tile], tile)) else panic("there are tiles")
+  if steps[closest] <= 2 { balance } else { closest }
 }
 
 // The tile at the balance point of these ones.
