@@ -159,3 +159,51 @@ test "clues that couldn't be saved outlast news from another tab" {
   wait(100ms)
   expect player.clues() == ["2 Hot at tile 1 21 left", "1 Scalding at tile 2 4 left"]
 }
+
+const broken_notice = "This link is broken, so its fish wasn't opened."
+
+test "a broken link says so, over a fresh hunt, and goes on saying it" {
+  query = each("?pond=lake&fish=7.", "?pond=ocean&fish=7", "?pond=lake", "?fish=7")
+  tab = open_tab("/{query}")
+  expect tab.is_visible(broken_notice)
+  expect tab.texts(css(".standing h2")) == ["232 tiles could hide it"]
+  wait(1m)
+  expect tab.is_visible(broken_notice) and tab.address() == "/{query}"
+}
+
+test "the other parts of an address don't break a link" {
+  expect not open_tab("/?from=mail").is_visible(broken_notice)
+
+  tab = open_tab("/?pond=lake&fish=7&from=mail")
+  tab.click("Ask tile 1")
+  expect not tab.is_visible(broken_notice)
+  expect tab.texts(css(".clue")) == ["6 Cool at tile 1 1,008 left"]
+}
+
+test "a broken link leaves the tab's hunt alone, and its notice goes with the next new fish" {
+  player = Player.linked(:pool, 7)
+  player.click(0)
+  player.tab.visit("/?pond=lake&fish=7.")
+  expect player.tab.is_visible(broken_notice) and player.tab.count(css("dialog")) == 0
+  expect player.clues() == ["3 Warm at tile 1 56 left"]
+  expect player.headline() == "56 tiles could hide it"
+
+  player.tab.click("Marsh")
+  player.tab.click("Keep looking")
+  expect player.tab.is_visible(broken_notice) and player.tab.address() == "/?pond=lake&fish=7."
+
+  player.tab.click("Marsh")
+  player.tab.click("Hide a new fish")
+  expect not player.tab.is_visible(broken_notice)
+  player.tab.reload()
+  expect not player.tab.is_visible(broken_notice) and player.headline() == "441 tiles could hide it"
+}
+
+test "dismissing the notice leaves the address to be corrected" {
+  tab = open_tab("/?pond=lake&fish=7.")
+  tab.click("Dismiss")
+  tab.click("Ask tile 1")
+  expect not tab.is_visible(broken_notice) and tab.address() == "/?pond=lake&fish=7."
+  tab.reload()
+  expect tab.is_visible(broken_notice)
+}
