@@ -207,3 +207,38 @@ test "dismissing the notice leaves the address to be corrected" {
   tab.reload()
   expect tab.is_visible(broken_notice)
 }
+
+// Ways to write each part of a link. The first leaves it out, and the next two can be read.
+const pond_parts: List<Text> = [
+  "", "pond=pool", "pond=p%6Fol", "pond=Pool", "pond=", "pond", "pond=%",
+]
+
+const fish_parts: List<Text> = [
+  "", "fish=7", "fish=007", "fish=7)", "fish=", "fish", "fish=%E9", "fish=99999999999999999999",
+]
+
+test "every link either opens its fish or says that it's broken, and a broken one costs no clue" {
+  set_time_limit(120s)
+
+  // One hunt is half done, and the other is over, which a good link would replace without asking.
+  asked = each("[0]", "[0,9]")
+  save = `{"puzzle":{"water":"pool","number":37},"asked":` + asked + "}"
+  tab = open_blank_tab()
+  for pond_way, pond_part in pond_parts {
+    for fish_way, fish_part in fish_parts {
+      tab.store(:tab, "hunt", save, is_heard: false)
+      address = "/?{pond_part}&from=mail&{fish_part}"
+      tab.visit(address)
+      is_good = 1 <= pond_way <= 2 and 1 <= fish_way <= 2
+      is_broken = not is_good and (pond_way, fish_way) != (0, 0)
+      expect (address, tab.is_visible(broken_notice)) == (address, is_broken)
+      if is_good {
+        if asked == "[0]" { tab.click("Hide a new fish") }
+        expect tab.stored(:tab, "hunt") == `{"puzzle":{"water":"pool","number":7},"asked":[]}`
+      } else {
+        expect tab.count(css("dialog")) == 0 and tab.stored(:tab, "hunt") == save
+        expect tab.texts(css(".clue")).first() == "2 Hot at tile 1 21 left"
+      }
+    }
+  }
+}
