@@ -27,7 +27,11 @@ html, body { background: var(--night) }
   background: radial-gradient(circle at 35% 50%, #0d2a30, var(--night) 70%);
 }
 
-.masthead { grid-area: masthead; display: flex; gap: 0.25rem; align-items: center }
+.top { grid-area: masthead }
+.top .alert { display: flex; gap: 0.5rem; align-items: center; margin: 0.5rem 0 0 }
+.top .alert span { flex: 1 }
+
+.masthead { display: flex; gap: 0.25rem; align-items: center }
 .masthead h1 { flex: 1; margin: 0; font-size: 1.7rem; font-weight: 600; letter-spacing: -0.01em }
 .masthead button:not(:hover) { background: none; color: var(--muted-foreground) }
 .hot { color: #ff8a5c }

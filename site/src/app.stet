@@ -5,6 +5,7 @@ import widgets/shortcuts { Listener }
 import widgets/toasts
 import widgets/tooltips
 import ./aim
+import ./broken_link { BrokenLink }
 import ./catch_view { CatchView }
 import ./forecast_view { Forecast }
 import ./game
@@ -16,6 +17,7 @@ import ./moves
 import ./panel { Actions, Clues, Standing, Tips }
 import ./pond_picker { PondPicker }
 import ./pond_view { PondView }
+import ./puzzle { fresh }
 import ./rivalry
 import ./round { Round }
 import ./rules/hunt { Hunt }
@@ -31,6 +33,10 @@ claim never uses Round.begin except [PondPicker, CatchView, moves.follow_link]
 
 // The page only starts from its save as it opens, or on hearing that the save has changed.
 claim never uses game.opening except [game.round, game.saved]
+
+// A broken link never replaces the hunt, whether by a guess or by a random fish.
+claim before Round.begin(_, next) { game.link returned :good(next) or fresh returned next }
+claim never uses fresh except [game.opening, PondPicker, CatchView]
 
 // A hunt that's half done is only given up once the player has said yes.
 claim before Round.begin(_, _) {
@@ -53,7 +59,10 @@ claim before Camera.glide_to(_, _) { aim.point(:nothing) returned _ }
 
 view Page() {
   <main class="game dark" on.keydown={keys.press(event)}>
-    <Masthead/>
+    <div class="top">
+      <Masthead/>
+      if game.link() is :broken { <BrokenLink/> }
+    </div>
     <PondView/>
     <div class="panel">
       <Standing/>

@@ -2,7 +2,7 @@
 import router
 import storage
 import ./moves
-import ./puzzle { Puzzle, fresh, from_address }
+import ./puzzle { Link, Puzzle, fresh, from_address }
 import ./round { Progress, Round }
 import ./rules/hunt { Clue }
 import ./rules/pond { Tile }
@@ -28,11 +28,13 @@ tested claim if @saved.value is some(kept) {
     })
 }
 
-pub fn linked_puzzle() -> Puzzle? { from_address(router.query("pond"), router.query("fish")) }
+pub fn link() -> Link { from_address(router.query("pond"), router.query("fish")) }
 
 // A saved hunt comes before a link, which has to replace it as any new fish would.
-fn opening() -> Round {
-  Round(@saved.value else Progress { puzzle: linked_puzzle() else fresh(:pond) })
+fn opening() -> Round { Round(@saved.value else Progress { puzzle: first_puzzle() }) }
+
+fn first_puzzle() -> Puzzle {
+  if link() is :good(linked) { linked } else { fresh(:pond) }
 }
 
 pub fn reopen() { @round = opening() }
@@ -43,8 +45,8 @@ pub fn begin(next: Puzzle) {
   @round.begin(next)
   save()
 
-  // Otherwise a reload would go back to the link's fish.
-  if linked_puzzle() is some(linked) and linked != next { router.replace("?") }
+  // Otherwise a reload would go back to the link's fish, or to the notice that it's broken.
+  if link() != :absent and link() != :good(next) { router.replace("?") }
 }
 
 // Returns none if there was nothing to learn by asking.

@@ -16,6 +16,19 @@ test "the pond is round and whole, and nothing spills, in any window" {
   expect player.news() == "The fish is 1 step from tile 2."
 }
 
+test "a broken link's notice is in sight, and covers nothing, in any window" {
+  (width, height) = each((320, 640), (667, 375), (844, 390), (834, 1100), (1280, 600))
+  tab = open_blank_tab()
+  tab.resize(width, height)
+  tab.visit("/?fish=7")
+  box = tab.bounding_box(css(".alert"))
+  expect box.y >= 0.0 and box.y + box.height <= F64(height)
+  expect [pond(), css(".masthead"), css(".panel")].all(
+    part => not box.overlaps(tab.bounding_box(part))
+  )
+  expect not tab.overflows_horizontally(css("html"))
+}
+
 // A new canvas is 300 by 150, so at this size it has the right width before it has been sized.
 test "a pond that opens just 300 pixels wide is drawn where its tiles are" {
   tab = open_blank_tab()

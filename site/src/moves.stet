@@ -59,7 +59,7 @@ pub fn new_fish(water: Water) {
 }
 
 fn follow_link() {
-  if game.linked_puzzle() is some(linked) and linked != game.current {
+  if game.link() is :good(linked) and linked != game.current {
     switch_to(linked, "This link is for another fish. Your clues will go with the old one.")
   }
 }

@@ -9,8 +9,21 @@ pub Puzzle is Json
 
 pub fn fresh(water: Water) -> Puzzle { Puzzle { water, number: Random.below(1_000_000) } }
 
+pub type Link = absent | broken | good(Puzzle)
+
 // Reads the two parts of an address such as "?pond=lake&fish=42".
-pub fn from_address(water: Str?, number: Str?) -> Puzzle? {
+pub fn from_address(water: Str?, number: Str?) -> Link {
+  // A link is never passed over in silence, and what a broken one meant is never guessed.
+  claim (result is :absent) == (water is none and number is none)
+  claim if result is :good(puzzle) {
+    water == puzzle.water.name and number?.to_int() == puzzle.number
+  }
+
+  if water is none and number is none { return :absent }
+  if puzzle_of(water, number) is some(puzzle) { :good(puzzle) } else { :broken }
+}
+
+fn puzzle_of(water: Str?, number: Str?) -> Puzzle? {
   Puzzle { water: try Water.from_name(try water), number: try (try number).to_int() }
 }
 
@@ -18,7 +31,7 @@ pub fn Puzzle.query(self) -> Text { "?pond={@water.name}&fish={@number}" }
 
 // The two parts of a puzzle's link give that same puzzle.
 pub proof fn link_reads_back(puzzle: Puzzle) {
-  claim from_address(puzzle.water.name, "{puzzle.number}") == puzzle
+  claim from_address(puzzle.water.name, "{puzzle.number}") == :good(puzzle)
 }
 
 // The number is scrambled, so that an address doesn't give the fish away.
@@ -29,7 +42,7 @@ pub fn Puzzle.fish_in(self, pond: Pond) -> Tile {
   generator.below(pond.size())
 }
 
-expect from_address("lake", "42") == Puzzle { water: :lake, number: 42 }
-expect from_address("ocean", "42") is none
-expect from_address("lake", "cod") is none
-expect from_address("lake", none) is none
+expect from_address("lake", "42") == :good(Puzzle { water: :lake, number: 42 })
+expect from_address("ocean", "42") is :broken
+expect from_address("lake", "cod") is :broken
+expect from_address("lake", none) is :broken
