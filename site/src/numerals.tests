@@ -4,6 +4,8 @@ import test_tabs { TestColor }
 import ./geometry/plane { Point }
 import ./playing { Scan }
 
+pub const pad_ink = TestColor { r: 26, g: 16, b: 48 }
+
 const shape_width = 5
 const shape_height = 7
 

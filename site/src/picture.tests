@@ -4,7 +4,7 @@ import math { tau }
 import test_tabs { TestColor, css, wait }
 import ./geometry/plane { Point }
 import ./geometry/waters { Water }
-import ./numerals { digits_on }
+import ./numerals { digits_on, pad_ink }
 import ./playing { Look, Player, Scan }
 import ./round { Progress }
 import ./rules/distance { steps_from }
@@ -177,7 +177,6 @@ fn is_stream_between(scan: Scan, start: Point, end: Point) -> Bool {
 const last_tile = 1624
 const ever_further: List<Tile> = [616, 231, 84, 28, 7, 0, 2, 12, 40, 114, 308, 816]
 
-const pad_ink = TestColor { r: 26, g: 16, b: 48 }
 const bead_ink = TestColor { r: 58, g: 37, b: 0 }
 
 test "every answer from 1 to 12 is written on its own tile's pad" {

@@ -1,0 +1,79 @@
+// The clues on the rim, as they're painted and as they're tapped.
+import math { tau }
+import test_tabs { wait }
+import ./geometry/plane { Point }
+import ./numerals { digits_on, pad_ink }
+import ./playing { Player, Scan, in_pixels, point_at, pond }
+
+with test_tabs
+
+// From the heron's hint, these three clues lie within a degree and a half. Their tiles are listed
+// from left to right.
+const piled: List<(Int, Text)> = [(0, "5"), (6, "7"), (1, "6")]
+
+const windows: List<(Int, Int)> = [(1280, 800), (390, 750)]
+
+fn open_pile(window: (Int, Int)) -> Player {
+  var player = Player.linked(:marsh, 36)
+  for tile in [0, 1, 6] { player.click(tile) }
+  player.tab.set_reduced_motion(true)
+  player.tab.resize(window.0, window.1, pixel_ratio: 3.0)
+  player.tab.click("Heron's hint")
+  player.arrive_at(278)
+  expect player.middle() == 278
+  player
+}
+
+// Where each pad should be, if the three touch and are centered on their tiles.
+fn place_of(player: Player, at: Int) -> Point {
+  dial = Scan(player.tab).dial
+  ring = dial.radius() + dial.rim() * 0.56
+  middle = piled.sum(((tile, _)) => player.sees(tile).angle()) / 3.0
+  plane.polar(ring / dial.radius(), middle + F64(at - 1) * dial.rim() * 0.85 / ring)
+}
+
+test "clues that lie the same way are each shown whole on the rim, in their true order" {
+  set_time_limit(120s)
+  player = open_pile(each(windows))
+  scan = Scan(player.tab)
+  radius = scan.dial.rim() * 0.41 / scan.dial.radius()
+  for at, (_, answer) in piled {
+    center = place_of(player, at)
+    expect digits_on(scan, center, radius, pad_ink) == answer
+
+    // The notch is on the side toward the water.
+    edge = List.filled_by(7, eighth => {
+      scan.color_at(
+        center + plane.polar(radius * 0.88, center.angle() + F64(eighth - 3) * tau / 8.0)
+      )
+    })
+
+    expect edge.all(color => color == edge[0] and color.r > 90)
+  }
+}
+
+test "a click or a tap on each of them goes to its own tile, and asks nothing" {
+  set_time_limit(120s)
+  player = open_pile(each(windows))
+  for at, (tile, _) in piled {
+    for is_finger in [false, true] {
+      if is_finger {
+        pixels = in_pixels(player.tab, place_of(player, at))
+        player.tab.finger_down(pond(), pixels.x, pixels.y)
+        player.tab.finger_up()
+      } else {
+        point_at(player.tab, place_of(player, at))
+        player.tab.pointer_down()
+        player.tab.pointer_up()
+      }
+
+      wait(1s)
+      expect player.middle() == tile and player.clues().size == 3
+
+      // Any other way back would turn the view.
+      player.tab.reload()
+      player.tab.click("Heron's hint")
+      wait(200ms)
+    }
+  }
+}
