@@ -69,7 +69,7 @@ fn paint(brush: Brush) {
   clues.paint_clues(brush, game.tiling, game.hunt.clues)
   rim.paint_rim(brush, @dial.rim())
   rim.paint_lamps(brush, @dial.rim(), game.tiling, game.lit_tiles)
-  rim.paint_far_clues(brush, @dial.rim(), game.tiling, game.hunt.clues)
+  rim.paint_far_clues(brush, @dial.rim_pads(game.tiling, viewpoint.camera, game.hunt.clues))
 }
 
 fn paint_guides(brush: Brush) {

@@ -47,8 +47,7 @@ fn lift(event: PointerEvent) {
 fn meaning_of(event: PointerEvent) -> Tap {
   point = picture.dial.in_disk(event.x, event.y)
   tool = if event.touch { Tool.finger } else { Tool.mouse }
-  landmarks = game.lit_tiles + game.hunt.clues.map(clue => clue.tile)
-  picture.dial.read_tap(game.tiling, viewpoint.camera, point, tool, landmarks)
+  picture.dial.read_tap(game.tiling, viewpoint.camera, point, tool, game.lit_tiles, game.hunt.clues)
 }
 
 // With Ctrl or Command, the wheel is left to zoom the page.

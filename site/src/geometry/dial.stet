@@ -1,5 +1,6 @@
 // How the disk sits on the canvas. A stone rim surrounds it, with marks that point to whatever is
 // too far off to see.
+import ../rules/hunt { Clue }
 import ../rules/pond { Tile }
 import ./camera { Camera }
 import ./plane { Point }
@@ -19,6 +20,29 @@ pub fn Dial.in_disk(self, x: F64, y: F64) -> Point { (Point { x, y } - @width / 
 // wide.
 pub fn Dial.unit_at(self, seen: Point) -> F64 { seen.scale() * @radius() / 2.0 }
 
+// The radius of the pad on a tile that has been asked, as a swimmer would measure it.
+pub const pad_radius = 0.4
+
+// A number fits on a pad whose radius is this many pixels.
+pub const legible_radius = 6.5
+
+fn Dial.is_legible(self, seen: Point) -> Bool {
+  plane.circle_around(seen, pad_radius).1 * @radius() >= legible_radius
+}
+
+// A clue that's too small to read is shown again on the rim. Lengths are in radii of the disk.
+pub data RimPad { clue: Clue, center: Point, radius: F64 }
+
+fn RimPad.covers(self, point: Point) -> Bool { (point - @center).length() <= @radius }
+
+pub fn Dial.rim_pads(self, tiling: Tiling, camera: Camera, clues: [Clue]) -> List<RimPad> {
+  rim = @rim() / @radius()
+  clues.filter(clue => not @is_legible(camera.sees(tiling, clue.tile))).map(clue => {
+    center = plane.polar(1.0 + rim * 0.56, camera.sees(tiling, clue.tile).angle())
+    RimPad { clue, center, radius: rim * 0.41 }
+  })
+}
+
 pub type Tap = ask(Tile) | visit(Tile) | bank | rim
 
 // A tile has to be this many pixels wide to be asked.
@@ -37,9 +61,14 @@ pub fn Dial.read_tap(
   camera: Camera,
   point: Point,
   tool: Tool,
-  landmarks: [Tile],
+  lit: [Tile],
+  clues: [Clue],
 ) -> Tap {
   claim if result is :ask(tile) { tiling.tile_at(camera.under(point)) == tile }
+
+  // A tap on a number on the rim goes to the tile that gave it.
+  spec tapped = @rim_pads(tiling, camera, clues).filter(pad => pad.covers(point))
+  claim tapped.is_empty() or (any pad in tapped { result == :visit(pad.clue.tile) })
 
   under = tiling.tile_at(camera.under(point))
   if under is some(tile) {
@@ -47,6 +76,7 @@ pub fn Dial.read_tap(
   }
 
   target = point.within(1.0)
+  landmarks = lit + clues.map(clue => clue.tile)
   if landmarks.min_by(tile => (camera.sees(tiling, tile) - target).length().ordered_bits())
       is some(tile) {
     if (camera.sees(tiling, tile) - target).length() * @radius() <= snap_pixels {

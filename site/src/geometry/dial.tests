@@ -1,10 +1,11 @@
+import math { tau }
 import ./waters { Water }
 
 const laptop = Dial { width: 750.0 }
 
-fn tap_on(tile: Tile, tool: Tool, landmarks: [Tile]) -> Tap {
+fn tap_on(tile: Tile, tool: Tool, lit: [Tile]) -> Tap {
   tiling = Water.lake.tiling()
-  laptop.read_tap(tiling, Camera(), tiling.centers[tile], tool, landmarks)
+  laptop.read_tap(tiling, Camera(), tiling.centers[tile], tool, lit, [])
 }
 
 expect laptop.in_disk(375.0, 24.0) == Point { y: -1.0 }
@@ -19,6 +20,121 @@ expect tap_on(700, :mouse, [1200, 702]) == :visit(702)
 test "a tap on the rim goes to the landmark that it's beside, if there is one" {
   tiling = Water.lake.tiling()
   on_rim = tiling.centers[700] * 1.04
-  expect laptop.read_tap(tiling, Camera(), on_rim, :mouse, [700]) == :visit(700)
-  expect laptop.read_tap(tiling, Camera(), -on_rim, :mouse, [700]) == :rim
+  expect laptop.read_tap(tiling, Camera(), on_rim, :mouse, [700], []) == :visit(700)
+  expect laptop.read_tap(tiling, Camera(), -on_rim, :mouse, [700], []) == :rim
+}
+
+// What the rim has to show, with the view on one tile and these others asked.
+data Sight { dial: Dial, tiling: Tiling, camera: Camera, clues: List<Clue> }
+
+fn Sight.new(width: F64, water: Water, middle: Tile, asked: [Tile]) -> Sight {
+  tiling = water.tiling()
+  var camera = Camera()
+  camera.glide_to(tiling.centers[middle])
+  camera.advance(tiling, 10.0)
+  var clues = List<Clue>()
+  for tile in Set.of(asked) { clues.push(Clue { tile, steps: clues.size % 13, left: 1 }) }
+  Sight { dial: Dial { width }, tiling, camera, clues }
+}
+
+fn Sight.pads(self) -> List<RimPad> { @dial.rim_pads(@tiling, @camera, @clues) }
+
+fn Sight.direction(self, clue: Clue) -> F64 { @camera.sees(@tiling, clue.tile).angle() }
+
+// The clues whose own pads are under 13 pixels from their near edge to their far one.
+fn Sight.far_clues(self) -> List<Clue> {
+  @clues.filter(clue => {
+    away = plane.distance(plane.origin, @camera.sees(@tiling, clue.tile))
+    (plane.outward(away + 0.4, 0.0).x - plane.outward(away - 0.4, 0.0).x) * @dial.radius() < 13.0
+  })
+}
+
+// With its outline, a pad is 3.5% wider than its radius says.
+fn Sight.expect_readable(self) {
+  pads = @pads()
+  for at, pad in pads {
+    reach = pad.radius * 1.035
+    expect pad.radius * @dial.radius() >= 6.5
+    expect pad.center.length() - reach >= 1.0
+    expect (pad.center.length() + reach) * @dial.radius() <= @dial.width / 2.0
+    for other in pads[..at] { expect (pad.center - other.center).length() >= 2.0 * reach }
+  }
+}
+
+// Taken in their tiles' order, the pads go round just once. Each row of pads that touch is off to
+// neither side on the whole, so one that's alone hasn't moved. Within a row, pads have only been
+// pushed apart, which leaves no way to bring them closer to their tiles.
+fn Sight.expect_true_to_their_tiles(self) {
+  pads = @pads().sorted_by(pad => @direction(pad.clue))
+  if pads.is_empty() { return }
+  next = List.filled_by(pads.size, at => pads[(at + 1) % pads.size])
+  turns =
+    List.filled_by(pads.size, at => (next[at].center / pads[at].center).angle().floor_mod(tau))
+  expect pads.size == 1 or turns.sum().is_near(tau, 0.000001)
+
+  touches = List.filled_by(pads.size, at => {
+    pads.size > 1 and turns[at] * pads[at].center.length() < pads[at].radius * 2.08
+  })
+
+  // A full rim may have no gap that's wide enough to tell.
+  start = (touches.find(false) else return) + 1
+  var shift = 0.0
+  for step in 0..pads.size {
+    at = (start + step) % pads.size
+    shift += (pads[at].center / plane.polar(1.0, @direction(pads[at].clue))).angle()
+    expect shift < 0.000001 and (touches[at] or shift > -0.000001)
+  }
+}
+
+fn Sight.expect_each_to_lead_to_its_tile(self) {
+  lit = List.filled_by(@tiling.pond.size(), tile => tile)
+  for at, pad in @pads() {
+    for point in [pad.center, pad.center + plane.polar(pad.radius * 0.99, F64(at))] {
+      tool = Tool.all[at % 2]
+      expect @dial.read_tap(@tiling, @camera, point, tool, lit, @clues) == :visit(pad.clue.tile)
+    }
+  }
+}
+
+// Even the narrowest rim has room for this many.
+type Questions = List<u16> where it.size <= 40
+
+test "from anywhere, each far-off clue can be read on the rim, and leads to its tile" (
+  middle: u16,
+  questions: Questions,
+  extra_width: u8,
+) {
+  set_time_limit(120s)
+  water = each(Water.all)
+  asked = questions.map(pick => Int(pick) % water.tiles)
+
+  // Drawn numbers are mostly small, so this mostly looks from the shore, where the clues pile up.
+  tile = water.tiles - 1 - Int(middle) % water.tiles
+  sight = Sight(220.0 + F64(extra_width) * 4.0, water, tile, asked)
+  expect sight.pads().map(pad => pad.clue.tile).sorted()
+    == sight.far_clues().map(clue => clue.tile).sorted()
+  sight.expect_readable()
+  sight.expect_true_to_their_tiles()
+  sight.expect_each_to_lead_to_its_tile()
+}
+
+// Angles start again on the left, so from some of these tiles the pile lies across that seam.
+test "a pile is spread out on whichever side it lies" {
+  for middle in 29..85 {
+    sight = Sight(296.0, :pool, middle, List.filled_by(29, tile => tile))
+    sight.expect_readable()
+    sight.expect_true_to_their_tiles()
+  }
+}
+
+// README.md gives these limits.
+test "a rim that can't hold every clue shows the latest that fit" {
+  (width, room) = each((296.0, 61), (366.0, 76), (752.0, 112))
+  count = each(room - 1, room, room + 1, 300)
+  sight = Sight(width, :lake, each(0, 700), List.filled_by(count, at => 1624 - at * 2))
+  expect sight.far_clues().size == count
+  latest = sight.clues[max(count - room, 0)..]
+  expect sight.pads().map(pad => pad.clue.tile).sorted() == latest.map(clue => clue.tile).sorted()
+  sight.expect_readable()
+  sight.expect_true_to_their_tiles()
 }

@@ -43,6 +43,14 @@ pub fn between(start: Point, end: Point, fraction: F64) -> Point {
   shift(start).apply(outward(distance(start, end) * fraction, heading))
 }
 
+// The points at this distance from `center` make a circle in the disk too, though its middle is a
+// little further from the rim. Returns that middle, and the radius.
+pub fn circle_around(center: Point, distance: F64) -> (Point, F64) {
+  reach = (distance / 2.0).tanh()
+  zoom = 1.0 / (1.0 - reach * reach * center.square())
+  (center * (1.0 - reach * reach) * zoom, reach * center.scale() * zoom)
+}
+
 // A movement of the whole plane that keeps every distance. It takes z to (az + b) / (b̄z + ā).
 pub type Isometry { a: Point, b: Point }
 

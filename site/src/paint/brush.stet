@@ -17,14 +17,14 @@ pub fn Brush.spot(self, point: Point) -> Spot {
 
 pub data Circle { x: F64, y: F64, radius: F64 }
 
-// The points at this distance from `center` make a circle on the canvas too, though its middle is
-// a little further from the rim.
 pub fn Brush.circle_around(self, center: Point, distance: F64) -> Circle {
-  seen = @lens.apply(center)
-  reach = (distance / 2.0).tanh()
-  zoom = @radius / (1.0 - reach * reach * seen.square())
-  middle = seen * (1.0 - reach * reach) * zoom
-  Circle { x: middle.x, y: middle.y, radius: reach * seen.scale() * zoom }
+  (middle, radius) = plane.circle_around(@lens.apply(center), distance)
+  @circle(middle, radius)
+}
+
+// Where a circle in the disk is on the canvas.
+pub fn Brush.circle(self, middle: Point, radius: F64) -> Circle {
+  Circle { x: middle.x * @radius, y: middle.y * @radius, radius: radius * @radius }
 }
 
 pub fn Brush.trace_circle(self, circle: Circle) {

@@ -1,17 +1,13 @@
 // A tile that has been asked carries a lily pad, with its answer and in that answer's color.
 import browser
 import math { tau }
-import ../geometry/plane { Point }
+import ../geometry/dial { legible_radius, pad_radius }
+import ../geometry/plane
 import ../geometry/tiling { Tiling }
 import ../heat { heat_of }
 import ../rules/hunt { Clue }
 import ./brush { Brush, Circle }
 import ./water { Tint }
-
-const pad_radius = 0.4
-
-// A number fits on a pad whose radius is this many pixels.
-const legible_radius = 6.5
 
 pub fn paint_clues(brush: Brush, tiling: Tiling, clues: [Clue]) {
   for clue in clues {
@@ -27,10 +23,6 @@ pub fn paint_clues(brush: Brush, tiling: Tiling, clues: [Clue]) {
 pub fn tint_of(steps: Int) -> Tint {
   heat = heat_of(steps)
   Tint { hue: heat.hue, saturation: heat.saturation, lightness: heat.lightness }
-}
-
-pub fn is_legible(brush: Brush, center: Point) -> Bool {
-  brush.circle_around(center, pad_radius).radius >= legible_radius
 }
 
 pub fn paint_pad(brush: Brush, pad: Circle, notch: F64, steps: Int) {

@@ -1,12 +1,12 @@
 // The stone rim, which shows the way to lit tiles and clues that are too far off to see.
 import browser
 import math { tau }
+import ../geometry/dial { RimPad }
 import ../geometry/plane
 import ../geometry/tiling { Tiling }
-import ../rules/hunt { Clue }
 import ../rules/pond { Tile }
-import ./brush { Brush, Circle, Spot }
-import ./clues { is_legible, paint_pad }
+import ./brush { Brush, Spot }
+import ./clues { paint_pad }
 
 // A lit tile gets a lamp on the rim once it's narrower than this many pixels.
 const lamp_below = 10.0
@@ -48,19 +48,10 @@ pub fn paint_lamps(brush: Brush, width: F64, tiling: Tiling, lit: [Tile]) {
   brush.stroke("#6ff0e4", 3.5)
 }
 
-// A clue that's too small to read is shown again on the rim.
-pub fn paint_far_clues(brush: Brush, width: F64, tiling: Tiling, clues: [Clue]) {
-  for clue in clues {
-    center = tiling.centers[clue.tile]
-    if is_legible(brush, center) { continue }
-    angle = bearing(brush.spot(center))
-    place = plane.polar(brush.radius + width * 0.56, angle)
-    paint_pad(
-      brush,
-      Circle { x: place.x, y: place.y, radius: width * 0.41 },
-      angle + tau / 2.0,
-      clue.steps,
-    )
+pub fn paint_far_clues(brush: Brush, pads: [RimPad]) {
+  for pad in pads {
+    toward_water = pad.center.angle() + tau / 2.0
+    paint_pad(brush, brush.circle(pad.center, pad.radius), toward_water, pad.clue.steps)
   }
 }
 
