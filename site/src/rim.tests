@@ -11,7 +11,8 @@ with test_tabs
 // from left to right.
 const piled: List<(Int, Text)> = [(0, "5"), (6, "7"), (1, "6")]
 
-const windows: List<(Int, Int)> = [(1280, 800), (390, 750)]
+// Neither is the size that a tab opens at, since its canvas would then not be sharpened.
+const windows: List<(Int, Int)> = [(1300, 820), (390, 750)]
 
 fn open_pile(window: (Int, Int)) -> Player {
   var player = Player.linked(:marsh, 36)

@@ -1,9 +1,11 @@
 // How the disk sits on the canvas. A stone rim surrounds it, with marks that point to whatever is
 // too far off to see.
+import math { tau }
 import ../rules/hunt { Clue }
 import ../rules/pond { Tile }
 import ./camera { Camera }
 import ./plane { Point }
+import ./spacing { spread }
 import ./tiling { Tiling }
 
 // Lengths are in CSS pixels.
@@ -35,11 +37,21 @@ pub data RimPad { clue: Clue, center: Point, radius: F64 }
 
 fn RimPad.covers(self, point: Point) -> Bool { (point - @center).length() <= @radius }
 
+// Pads that would overlap sit side by side, and if the rim can't hold them all, it has the latest.
 pub fn Dial.rim_pads(self, tiling: Tiling, camera: Camera, clues: [Clue]) -> List<RimPad> {
   rim = @rim() / @radius()
-  clues.filter(clue => not @is_legible(camera.sees(tiling, clue.tile))).map(clue => {
-    center = plane.polar(1.0 + rim * 0.56, camera.sees(tiling, clue.tile).angle())
-    RimPad { clue, center, radius: rim * 0.41 }
+  (ring, radius) = (1.0 + rim * 0.56, rim * 0.41)
+
+  // This leaves room for a pad's outline.
+  gap = 2.0 * (rim * 0.425 / ring).asin()
+  far = clues.filter(clue => not @is_legible(camera.sees(tiling, clue.tile)))
+  count = (tau / gap).floor().to_int_clamped(0, far.size)
+  shown = far[far.size - count..].sorted_by(clue => camera.sees(tiling, clue.tile).angle())
+  angles = spread(shown.map(clue => camera.sees(tiling, clue.tile).angle()), gap)
+  List.filled_by(count, at => RimPad {
+    clue: shown[at],
+    center: plane.polar(ring, angles[at]),
+    radius,
   })
 }
 
@@ -70,18 +82,25 @@ pub fn Dial.read_tap(
   spec tapped = @rim_pads(tiling, camera, clues).filter(pad => pad.covers(point))
   claim tapped.is_empty() or (any pad in tapped { result == :visit(pad.clue.tile) })
 
+  pads = @rim_pads(tiling, camera, clues)
+  if pads.first_where(pad => pad.covers(point)) is some(pad) { return :visit(pad.clue.tile) }
+
   under = tiling.tile_at(camera.under(point))
   if under is some(tile) {
     if @unit_at(camera.sees(tiling, tile)) >= tool.smallest_target { return :ask(tile) }
   }
 
+  // On the rim, a clue is wherever its pad is.
   target = point.within(1.0)
-  landmarks = lit + clues.map(clue => clue.tile)
-  if landmarks.min_by(tile => (camera.sees(tiling, tile) - target).length().ordered_bits())
-      is some(tile) {
-    if (camera.sees(tiling, tile) - target).length() * @radius() <= snap_pixels {
-      return :visit(tile)
-    }
+  var gaps = lit.map(tile => (tile, camera.sees(tiling, tile) - target))
+  if point.length() < 1.0 {
+    gaps.extend(clues.map(clue => (clue.tile, camera.sees(tiling, clue.tile) - target)))
+  } else {
+    gaps.extend(pads.map(pad => (pad.clue.tile, pad.center - point)))
+  }
+
+  if gaps.min_by(((_, gap)) => gap.length().ordered_bits()) is some((tile, gap)) {
+    if gap.length() * @radius() <= snap_pixels { return :visit(tile) }
   }
 
   if under is some(tile) { :visit(tile) } else if point.length() < 1.0 { :bank } else { :rim }

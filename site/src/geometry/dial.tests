@@ -1,4 +1,3 @@
-import math { tau }
 import ./waters { Water }
 
 const laptop = Dial { width: 750.0 }
@@ -137,4 +136,18 @@ test "a rim that can't hold every clue shows the latest that fit" {
   expect sight.pads().map(pad => pad.clue.tile).sorted() == latest.map(clue => clue.tile).sorted()
   sight.expect_readable()
   sight.expect_true_to_their_tiles()
+}
+
+test "a finger that just misses a pad in a pile still finds it, and a lamp beside one still works" {
+  sight = Sight(366.0, :marsh, 278, [0, 1, 6])
+  (dial, tiling, camera) = (sight.dial, sight.tiling, sight.camera)
+  expect sight.pads().map(pad => pad.clue.tile) == [0, 6, 1]
+  for pad in sight.pads() {
+    miss = pad.center * (1.0 - pad.radius * 1.1)
+    expect dial.read_tap(tiling, camera, miss, :finger, [], sight.clues) == :visit(pad.clue.tile)
+  }
+
+  lamp = plane.polar(1.0 + 2.0 / dial.radius(), camera.sees(tiling, 331).angle())
+  expect sight.pads().any(pad => (pad.center - lamp).length() * dial.radius() < 10.0)
+  expect dial.read_tap(tiling, camera, lamp, :mouse, [331], sight.clues) == :visit(331)
 }
