@@ -46,13 +46,19 @@ pub fn Dial.rim_pads(self, tiling: Tiling, camera: Camera, clues: [Clue]) -> Lis
   gap = 2.0 * (rim * 0.425 / ring).asin()
   far = clues.filter(clue => not @is_legible(camera.sees(tiling, clue.tile)))
   count = (tau / gap).floor().to_int_clamped(0, far.size)
-  shown = far[far.size - count..].sorted_by(clue => camera.sees(tiling, clue.tile).angle())
-  angles = spread(shown.map(clue => camera.sees(tiling, clue.tile).angle()), gap)
+  shown = far[far.size - count..].sorted_by(clue => direction_of(tiling, camera, clue.tile))
+  angles = spread(shown.map(clue => direction_of(tiling, camera, clue.tile)), gap)
   List.filled_by(count, at => RimPad {
     clue: shown[at],
     center: plane.polar(ring, angles[at]),
     radius,
   })
+}
+
+// Rounding would make the pads of tiles that are exactly in line change places from frame to frame,
+// so each is turned by its own amount, which is far too small to see.
+fn direction_of(tiling: Tiling, camera: Camera, tile: Tile) -> F64 {
+  (camera.sees(tiling, tile) * plane.polar(1.0, F64(tile) * 1e-11)).angle()
 }
 
 pub type Tap = ask(Tile) | visit(Tile) | bank | rim

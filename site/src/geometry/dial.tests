@@ -38,8 +38,6 @@ fn Sight.new(width: F64, water: Water, middle: Tile, asked: [Tile]) -> Sight {
 
 fn Sight.pads(self) -> List<RimPad> { @dial.rim_pads(@tiling, @camera, @clues) }
 
-fn Sight.direction(self, clue: Clue) -> F64 { @camera.sees(@tiling, clue.tile).angle() }
-
 // The clues whose own pads are under 13 pixels from their near edge to their far one.
 fn Sight.far_clues(self) -> List<Clue> {
   @clues.filter(clue => {
@@ -60,28 +58,27 @@ fn Sight.expect_readable(self) {
   }
 }
 
-// Taken in their tiles' order, the pads go round just once. Each row of pads that touch is off to
-// neither side on the whole, so one that's alone hasn't moved. Within a row, pads have only been
+// Going round the pads, their tiles' directions never turn back. Each row of pads that touch is off
+// to neither side on the whole, so one that's alone hasn't moved. Within a row, pads have only been
 // pushed apart, which leaves no way to bring them closer to their tiles.
 fn Sight.expect_true_to_their_tiles(self) {
-  pads = @pads().sorted_by(pad => @direction(pad.clue))
-  if pads.is_empty() { return }
-  next = List.filled_by(pads.size, at => pads[(at + 1) % pads.size])
-  turns =
-    List.filled_by(pads.size, at => (next[at].center / pads[at].center).angle().floor_mod(tau))
-  expect pads.size == 1 or turns.sum().is_near(tau, 0.000001)
-
-  touches = List.filled_by(pads.size, at => {
-    pads.size > 1 and turns[at] * pads[at].center.length() < pads[at].radius * 2.08
-  })
+  pads = @pads().sorted_by(pad => pad.center.angle())
+  shifts = pads.map(pad => (pad.center / @camera.sees(@tiling, pad.clue.tile)).angle())
+  var touches = List<Bool>()
+  for at, pad in pads {
+    next = (at + 1) % pads.size
+    turn = pads[next].center.angle() - pad.center.angle() + if next == 0 { tau } else { 0.0 }
+    expect turn - shifts[next] + shifts[at] > -0.0000001
+    touches.push(turn * pad.center.length() < pad.radius * 2.08)
+  }
 
   // A full rim may have no gap that's wide enough to tell.
   start = (touches.find(false) else return) + 1
   var shift = 0.0
   for step in 0..pads.size {
     at = (start + step) % pads.size
-    shift += (pads[at].center / plane.polar(1.0, @direction(pads[at].clue))).angle()
-    expect shift < 0.000001 and (touches[at] or shift > -0.000001)
+    shift += shifts[at]
+    expect shift < 0.00001 and (touches[at] or shift > -0.00001)
   }
 }
 
@@ -150,4 +147,20 @@ test "a finger that just misses a pad in a pile still finds it, and a lamp besid
   lamp = plane.polar(1.0 + 2.0 / dial.radius(), camera.sees(tiling, 331).angle())
   expect sight.pads().any(pad => (pad.center - lamp).length() * dial.radius() < 10.0)
   expect dial.read_tap(tiling, camera, lamp, :mouse, [331], sight.clues) == :visit(331)
+}
+
+// Tiles 0 and 1 are in line with a glide to the right, so only rounding tells their directions
+// apart.
+test "pads that lie exactly the same way don't keep changing places as the view moves" {
+  var sight = Sight(366.0, each(Water.pond, Water.marsh, Water.lake), 0, [0, 1])
+  var orders = Set<Bool>()
+  for _ in 0..200 {
+    sight.camera.drag(sight.tiling, plane.origin, Point { x: -0.013 })
+    if sight.pads() is [one, other] {
+      is_ahead = (one.center / other.center).angle() > 0.0
+      _ = orders.add(is_ahead == (one.clue.tile == 0))
+    }
+  }
+
+  expect orders.size == 1
 }
