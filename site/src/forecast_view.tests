@@ -63,3 +63,9 @@ test "pointing at a clue in the list outlines its whole ring" {
   wait(50ms)
   expect List.filled_by(8, tile => tile).filter(tile => player.is_outlined(tile)) == [0, 1, 2, 7]
 }
+
+test "a click on a bar asks nothing" {
+  player = Player.linked(:pool, 7)
+  player.tab.click(css(".bars li:nth-child(2)"))
+  expect player.clues().is_empty() and player.headline() == "85 tiles could hide it"
+}
