@@ -43,15 +43,15 @@ claim before Round.begin(_, _) {
   Hunt.is_half_done returned false or dialog.confirm returned true
 }
 
-// A question takes a tap on that tile, the shortcut, a key on the pond or a control in the
-// forecast. A key has to be pressed afresh. Which keys and controls those are is left to the tests.
+// A question takes a tap on that tile, the shortcut, a key on the pond or the forecast's button.
+// A key has to be pressed afresh. Which keys those are is left to the tests.
 claim before Round.ask(_, tile) {
   (Pointers.lift returned true and Dial.read_tap returned :ask(tile))
     or (any Listener.press<keys.Action>(_, key) returned some(:ask) { not key.repeat })
     or aim.confirm returned tile
 }
 
-claim never uses aim.confirm except [pond_view.ask_by_key, Forecast]
+claim never uses aim.confirm except [pond_view.ask_by_key, forecast_view.AskButton]
 claim before pond_view.ask_by_key(key) { not key.repeat }
 
 // Whatever sends the view to a tile aims at it too, wherever the mouse is resting.

@@ -12,9 +12,7 @@ pub view Forecast() {
   <section class="forecast" aria-label="What this tile might say">
     <header>
       <p>{verdict()}</p>
-      <button class="primary" disabled={aim.clue is not none} on.click={moves.ask(aim.confirm())}>
-        "Ask {name_of(aim.tile)}"
-      </button>
+      <AskButton/>
     </header>
     <ul class="bars">
       for outcome in aim.outcomes { <Bar outcome={outcome} tallest={@tallest}/> }
@@ -23,6 +21,13 @@ pub view Forecast() {
       "Each bar is an answer that it might give, topped by how many tiles would stay lit."
     </small>
   </section>
+}
+
+// app.stet's claims let this view ask, and no other part of the panel, so it holds nothing else.
+view AskButton() {
+  <button class="primary" disabled={aim.clue is not none} on.click={moves.ask(aim.confirm())}>
+    "Ask {name_of(aim.tile)}"
+  </button>
 }
 
 fn verdict() -> Text {

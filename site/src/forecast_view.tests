@@ -69,3 +69,27 @@ test "a click on a bar asks nothing" {
   player.tab.click(css(".bars li:nth-child(2)"))
   expect player.clues().is_empty() and player.headline() == "85 tiles could hide it"
 }
+
+// app.stet has a claim that only the button asks, which doesn't say on which of its events.
+test "the button asks when it's pressed, and at nothing less" {
+  player = Player(:pool, 9)
+  button = "Ask tile 1"
+  player.tab.hover(button)
+  player.tab.focus(button)
+  player.tab.press_in(button, "x")
+  player.tab.scroll_by(button, 0.0, 40.0)
+  player.tab.right_click(button)
+
+  // These presses are taken back.
+  player.tab.finger_down(button, 5.0, 5.0)
+  player.tab.cancel_touch()
+  player.tab.point_at(button, 5.0, 5.0)
+  player.tab.pointer_down()
+  player.tab.point_at(css(".bars"), 5.0, 5.0)
+  player.tab.pointer_up()
+  player.tab.focus("Heron's hint")
+  expect player.clues().is_empty()
+
+  player.tab.click(button)
+  expect player.clues() == ["2 Hot at tile 1 21 left"]
+}
