@@ -86,6 +86,7 @@ html, body { background: var(--night) }
 .forecast header { display: flex; gap: 0.75rem; align-items: center; height: 2.5rem }
 .forecast header p { flex: 1; margin: 0; line-height: 1.25 }
 .forecast header button { flex: none; width: 7.5rem; padding-inline: 0 }
+.forecast header button:disabled { background: var(--slate-edge); color: #c3d4d8; opacity: 1 }
 .forecast small { display: block; color: var(--muted-foreground); font-size: 0.75rem }
 
 .bars { display: flex; gap: 3px; justify-content: center; height: 5.75rem; margin: 0.25rem 0; padding: 0 }
