@@ -9,6 +9,9 @@ pub Puzzle is Json
 
 pub fn fresh(water: Water) -> Puzzle { Puzzle { water, number: Random.below(1_000_000) } }
 
+// A run's number decides all of its puzzles.
+pub type RunNumber = Int where 0 <= it <= 999_999
+
 pub type Link = absent | broken | good(Puzzle)
 
 // Reads the two parts of an address such as "?pond=lake&fish=42".
