@@ -23,6 +23,7 @@ pub type Ledger {
 }
   // The purse is never overdrawn, not even by a question whose catch would cover it.
   claim @paid <= opening_purse + reward * @earlier
+  claim if @is_caught { not @asked.is_empty() }
 
 pub Ledger is Json
 
