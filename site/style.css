@@ -18,8 +18,8 @@ html, body { background: var(--night) }
 .game {
   --pond-width: min(100dvh - 3rem, 100vw - 29rem);
   display: grid;
-  grid-template: "pond masthead" auto "pond panel" minmax(0, 1fr) / var(--pond-width) 23rem;
-  gap: 1rem 3rem;
+  grid-template: "pond masthead" auto "pond purse" auto "pond panel" minmax(0, 1fr) / var(--pond-width) 23rem;
+  gap: 0 3rem;
   justify-content: center;
   height: 100dvh;
   padding: 1.5rem;
@@ -27,7 +27,7 @@ html, body { background: var(--night) }
   background: radial-gradient(circle at 35% 50%, #0d2a30, var(--night) 70%);
 }
 
-.top { grid-area: masthead }
+.top { grid-area: masthead; margin-bottom: 1rem }
 .top .alert { display: flex; gap: 0.5rem; align-items: center; margin: 0.5rem 0 0 }
 .top .alert span { flex: 1 }
 
@@ -36,6 +36,27 @@ html, body { background: var(--night) }
 .masthead button:not(:hover) { background: none; color: var(--muted-foreground) }
 .hot { color: #ff8a5c }
 .cold { color: #93a9ff }
+
+/* The purse is outside the panel, so that it doesn't scroll away. */
+
+.purse {
+  grid-area: purse;
+  display: flex;
+  gap: 1rem;
+  align-items: center;
+  margin-bottom: 0.75rem;
+  padding: 0.3rem 1rem;
+  border: 1px solid var(--slate-edge);
+  border-radius: 14px;
+  background: var(--slate);
+}
+
+.purse p { display: grid; flex: 1; margin: 0; line-height: 1.3 }
+.purse small, .purse dt { color: var(--muted-foreground); font-size: 0.75rem }
+.purse .practice, .purse .questions dd { color: var(--gold) }
+.purse dl { display: flex; gap: 1rem; margin: 0; text-align: center }
+.purse dt, .purse dd { margin: 0; line-height: 1.15 }
+.purse dd { font-size: 1.3rem; font-weight: 600; font-variant-numeric: tabular-nums }
 
 /* The pond */
 
@@ -168,14 +189,20 @@ dialog { border-color: var(--slate-edge); background: var(--slate) }
 /* On a phone or an upright tablet, the panel goes under the pond. */
 @media (max-width: 46rem), (orientation: portrait) {
   .game {
-    grid-template: "masthead" auto "pond" auto "panel" 1fr / minmax(0, 42rem);
+    display: flex;
+    flex-direction: column;
     gap: 0.75rem;
+    align-items: center;
     height: auto;
     min-height: 100dvh;
     padding: 0.5rem 0.75rem 1rem;
   }
 
   .masthead h1 { font-size: 1.4rem }
-  .basin { justify-self: center; width: min(100%, 100svh - 4rem) }
+  .top, .purse { width: min(100%, 42rem); margin: 0 }
+  .purse { position: sticky; top: 0; z-index: 1 }
+  .basin { width: min(100%, 42rem, 100svh - 4rem) }
+  .purse + .basin { width: min(100%, 42rem, 100svh - 8rem) }
+  .panel { flex: auto; width: calc(min(100%, 42rem) + 8px) }
   .clues { min-height: 0 }
 }

@@ -21,6 +21,9 @@ import ./puzzle { fresh }
 import ./rivalry
 import ./round { Round }
 import ./rules/hunt { Hunt }
+import ./run { Run }
+import ./run_view { Purse, RunCatch }
+import ./runs
 import ./wording { score_words }
 
 const config = site.Config { base: "./" }
@@ -28,7 +31,7 @@ const config = site.Config { base: "./" }
 // However the view moves, the hunt stays as it was. A round is only made or changed by `new`,
 // `begin` and `ask`, and these claims cover every handler, action and task, even one that's added
 // later.
-claim never uses Round.new except [game.opening]
+claim never uses Round.new except [game.opening, Run.resume]
 claim never uses Round.begin except [PondPicker, CatchView, moves.follow_link]
 
 // The page only starts from its save as it opens, or on hearing that the save has changed.
@@ -63,17 +66,18 @@ view Page() {
       <Masthead/>
       if game.link() is :broken { <BrokenLink/> }
     </div>
+    if runs.shown is some(run) { <Purse ledger={run.ledger}/> }
     <PondView/>
     <div class="panel">
       <Standing/>
       if game.hunt.is_won() {
-        <CatchView/>
+        if runs.shown is none { <CatchView/> } else { <RunCatch/> }
       } else {
         <Actions/>
         <Forecast/>
       }
       if game.hunt.clues.is_empty() { <Tips/> } else { <Clues/> }
-      <p class="score">{score_words(rivalry.book, game.water)}</p>
+      if runs.shown is none { <p class="score">{score_words(rivalry.book, game.water)}</p> }
       <PondPicker/>
     </div>
     <dialog.ConfirmDialog/>

@@ -1,4 +1,4 @@
-// The hunt that's under way, and the pond that it's in.
+// The hunt that's shown, which is the tab's own or the run's, and the pond that it's in.
 import router
 import storage
 import ./moves
@@ -6,6 +6,7 @@ import ./puzzle { Link, Puzzle, fresh, from_address }
 import ./round { Progress, Round }
 import ./rules/hunt { Clue }
 import ./rules/pond { Tile }
+import ./runs
 
 // Each tab has a hunt of its own, which outlasts a reload. A page that Back or Forward brings out
 // of the browser's cache may find that another has played on.
@@ -13,22 +14,33 @@ live saved = storage.slot<Progress?>("hunt", none, area: :tab, on.outside_change
 
 var round = opening()
 
-pub live current = @round.puzzle
+pub live own_puzzle = @round.puzzle
+pub live own_hunt = @round.hunt
+
+live shown = if runs.shown is some(run) { run.round } else { @round }
+
+pub live current = @shown.puzzle
 pub live water = @current.water
-pub live tiling = @round.tiling
-pub live hunt = @round.hunt
+pub live tiling = @shown.tiling
+pub live hunt = @shown.hunt
 pub live lit_tiles = @hunt.lit_tiles()
 
 // The page shows the hunt that's saved, so the next save can't erase clues behind the player's
 // back. Only a damaged save lists a tile that can't be asked.
 tested claim if @saved.value is some(kept) {
-  kept.puzzle == @current
+  kept.puzzle == @own_puzzle
     and (every tile in kept.asked {
-      @hunt.clue_at(tile) is not none or @hunt.is_won() or not @hunt.pond.has(tile)
+      @own_hunt.clue_at(tile) is not none or @own_hunt.is_won() or not @own_hunt.pond.has(tile)
     })
 }
 
-pub fn link() -> Link { from_address(router.query("pond"), router.query("fish")) }
+pub fn link() -> Link {
+  from_address(router.query("pond"), router.query("fish"), run: router.query("run"))
+}
+
+pub fn drop_link() {
+  if link() != :absent { router.replace("?") }
+}
 
 // A saved hunt comes before a link, which has to replace it as any new fish would.
 fn opening() -> Round { Round(@saved.value else Progress { puzzle: first_puzzle() }) }
@@ -39,6 +51,11 @@ fn first_puzzle() -> Puzzle {
 
 pub fn reopen() { @round = opening() }
 
+// A link's fish may have no questions yet, and has to outlast the link's place in the address.
+pub fn keep() {
+  if @saved.value is none { save() }
+}
+
 pub fn begin(next: Puzzle) {
   claim after Round.begin(_, _) returned _ { save called }
 
@@ -46,16 +63,21 @@ pub fn begin(next: Puzzle) {
   save()
 
   // Otherwise a reload would go back to the link's fish, or to the notice that it's broken.
-  if link() != :absent and link() != :good(next) { router.replace("?") }
+  if link() != :good(next) { drop_link() }
 }
 
-// Returns none if there was nothing to learn by asking.
+// Returns none if nothing was asked.
 pub fn ask(tile: Tile) -> Clue? {
+  is_asked = if runs.shown is none { ask_own(tile) } else { runs.ask(tile) }
+  if is_asked { @hunt.clue_at(tile) } else { none }
+}
+
+fn ask_own(tile: Tile) -> Bool {
   claim after Round.ask(_, _) returned true { save called }
 
-  if not @round.ask(tile) { return none }
+  if not @round.ask(tile) { return false }
   save()
-  @hunt.clue_at(tile)
+  true
 }
 
 fn save() { @saved.set(@round.progress()) }

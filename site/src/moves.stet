@@ -8,10 +8,11 @@ import ./game
 import ./geometry/dial { Tap }
 import ./geometry/tiling { Tiling }
 import ./geometry/waters { Water }
-import ./puzzle { Puzzle }
+import ./puzzle { Puzzle, RunNumber }
 import ./rivalry
 import ./rules/heron
 import ./rules/pond { Tile }
+import ./runs
 import ./sound
 import ./surface
 import ./viewpoint
@@ -21,7 +22,7 @@ pub fn ask(tile: Tile) {
   surface.splash(clue)
   sound.play_answer(clue.steps)
   if game.hunt.is_won() {
-    rivalry.record_catch()
+    if runs.shown is none { rivalry.record_catch() }
     finale.celebrate()
   }
 }
@@ -55,12 +56,21 @@ pub fn show_lit_tiles() {
 pub fn show_hint() { visit(heron.choice(game.hunt.pond, game.lit_tiles)) }
 
 pub fn new_fish(water: Water) {
+  show_own_hunt()
   switch_to(puzzle.fresh(water), "Your clues will go with it.")
 }
 
 fn follow_link() {
-  if game.link() is :good(linked) and linked != game.current {
-    switch_to(linked, "This link is for another fish. Your clues will go with the old one.")
+  match game.link() {
+    :good(linked) => {
+      show_own_hunt()
+      game.keep()
+      if linked != game.own_puzzle {
+        switch_to(linked, "This link is for another fish. Your clues will go with the old one.")
+      }
+    }
+    :run(number) => follow_run_link(number)
+    :absent | :broken => return
   }
 }
 
@@ -73,10 +83,16 @@ pub fn catch_up() {
   follow_link()
 }
 
+// A page that Back restores may find that a later one left the run, or went to it.
+pub fn come_back() {
+  follow_run()
+  follow_link()
+}
+
 action switch_to(next: Puzzle, warning: Text) {
   skip if running
 
-  if game.hunt.is_half_done() {
+  if game.own_hunt.is_half_done() {
     is_sure = await dialog.confirm(
       "Let this fish go?",
       detail: warning,
@@ -88,6 +104,57 @@ action switch_to(next: Puzzle, warning: Text) {
 
   leave_pond()
   game.begin(next)
+}
+
+// Brings the page up to date with the kept run, and with whether this tab shows it.
+pub fn follow_run() {
+  if runs.shown?.ledger == runs.wanted { return }
+  leave_pond()
+  runs.reopen()
+}
+
+pub fn show_own_hunt() {
+  runs.choose(false)
+  follow_run()
+}
+
+fn show_run() {
+  runs.choose(true)
+  follow_run()
+}
+
+pub fn next_in_run() {
+  runs.next_fish()
+  follow_run()
+  game.drop_link()
+}
+
+action follow_run_link(number: RunNumber) {
+  skip if running
+
+  if runs.book.kept is not none { show_run() }
+  await open_run(number)
+
+  // Otherwise a reload would put this run in the place of a later one.
+  game.drop_link()
+}
+
+// A yes is only for the run that it named. If another tab has started one since, this asks again.
+fn open_run(number: RunNumber) {
+  var saving = runs.open(number, none)
+  while saving is :refused {
+    at_stake = runs.book.at_stake() else panic("only a run that's under way is in the way")
+    is_sure = await dialog.confirm(
+      "Give up run {at_stake}?",
+      detail: "The browser keeps one run, so its purse and its clues will go.",
+      accept: "Start run {number}",
+      decline: "Keep my run",
+    )
+    if not is_sure { return }
+    saving = runs.open(number, at_stake)
+  }
+
+  if saving is :saved { show_run() }
 }
 
 // These all refer to tiles of the old pond.

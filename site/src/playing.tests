@@ -227,3 +227,33 @@ pub fn Player.strokes_in_middle(self, reach: F64) -> Int {
 
   List.filled_by(24, at => inked[at + 1] and not inked[at]).count(is_start => is_start)
 }
+
+// Opens a run's link in a new tab.
+pub fn Player.in_run(number: Int) -> Player { Player.in_pool(open_blank_tab(), "/?run={number}") }
+
+// Goes to an address that shows the pool.
+pub fn Player.in_pool(tab: BrowserTab, address: Str) -> Player {
+  tab.visit(address)
+  wait(100ms)
+  tab.set_frame_rate(20)
+  Player { tab, tiling: Water.pool.tiling(), camera: Camera() }
+}
+
+// The purse, the fish caught and the best.
+pub fn Player.figures(self) -> Text { @tab.texts(css(".purse dd")).join(" ") }
+
+pub fn Player.run_name(self) -> Text { @tab.texts(css(".purse p")).join("") }
+
+// Asks by key, which works however small the tile is.
+pub fn Player.ask(self, tile: Tile) {
+  @hover(tile)
+  @tab.press("a")
+  wait(50ms)
+}
+
+pub fn Player.next_fish(edit self, water: Water) {
+  @tab.click("Next fish")
+  wait(100ms)
+  @tiling = water.tiling()
+  @camera = Camera()
+}

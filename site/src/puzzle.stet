@@ -12,14 +12,23 @@ pub fn fresh(water: Water) -> Puzzle { Puzzle { water, number: Random.below(1_00
 // A run's number decides all of its puzzles.
 pub type RunNumber = Int where 0 <= it <= 999_999
 
-pub type Link = absent | broken | good(Puzzle)
+pub type Link = absent | broken | good(Puzzle) | run(RunNumber)
 
-// Reads the two parts of an address such as "?pond=lake&fish=42".
-pub fn from_address(water: Str?, number: Str?) -> Link {
+// Reads the parts of an address such as "?pond=lake&fish=42" or "?run=7".
+pub fn from_address(water: Str?, number: Str?, run: Str? = none) -> Link {
   // A link is never passed over in silence, and what a broken one meant is never guessed.
-  claim (result is :absent) == (water is none and number is none)
+  claim (result is :absent) == (water is none and number is none and run is none)
   claim if result is :good(puzzle) {
-    water == puzzle.water.name and number?.to_int() == puzzle.number
+    water == puzzle.water.name and number?.to_int() == puzzle.number and run is none
+  }
+
+  claim if result is :run(linked) {
+    run?.bytes.parse_digits(10) == linked and water is none and number is none
+  }
+
+  if run is some(digits) {
+    if water is not none or number is not none { return :broken }
+    return if run_of(digits) is some(linked) { :run(linked) } else { :broken }
   }
 
   if water is none and number is none { return :absent }
@@ -29,6 +38,8 @@ pub fn from_address(water: Str?, number: Str?) -> Link {
 fn puzzle_of(water: Str?, number: Str?) -> Puzzle? {
   Puzzle { water: try Water.from_name(try water), number: try (try number).to_int() }
 }
+
+fn run_of(digits: Str) -> RunNumber? { RunNumber.of(try digits.bytes.parse_digits(10)) }
 
 pub fn Puzzle.query(self) -> Text { "?pond={@water.name}&fish={@number}" }
 
@@ -49,3 +60,7 @@ expect from_address("lake", "42") == :good(Puzzle { water: :lake, number: 42 })
 expect from_address("ocean", "42") is :broken
 expect from_address("lake", "cod") is :broken
 expect from_address("lake", none) is :broken
+expect from_address(none, none, run: "0") == :run(0)
+expect from_address(none, none, run: each("", "+7", "-0", " 7", "7e1", "1000000")) is :broken
+expect from_address("lake", none, run: "7") is :broken
+expect from_address(none, "", run: "7") is :broken

@@ -1,0 +1,38 @@
+// How the run stands, and what to do when one of its hunts is over.
+import icons { Icon }
+import ./finale
+import ./ledger { Ledger, reward }
+import ./moves
+import ./runs
+import ./wording { route_words }
+
+pub view Purse(ledger: Ledger) {
+  <section class="purse" aria-label="Your run">
+    <p>
+      <b>"Run {ledger.number}"</b>
+      if ledger.is_practice {
+        <small class="practice">"Practice: sets no best"</small>
+      } else {
+        <small>"Fish {ledger.earlier + 1}, in the {ledger.puzzle().water.name}"</small>
+      }
+    </p>
+    <dl aria-live="polite" aria-atomic="true">
+      <div class="questions"><dt>"Purse"</dt><dd>"{ledger.purse()}"</dd></div>
+      <div><dt>"Caught"</dt><dd>"{ledger.caught()}"</dd></div>
+      <div><dt>"Best"</dt><dd>"{runs.book.best}"</dd></div>
+    </dl>
+  </section>
+}
+
+pub view RunCatch() {
+  <section class="catch" aria-label="Your catch">
+    <h3>"That adds {reward} to the purse."</h3>
+    <p class="route">{route_words(finale.route)}</p>
+    <button class="primary" on.click={moves.next_in_run()}>
+      <Icon name={icons.fish}/>"Next fish"
+    </button>
+  </section>
+  <div class="actions">
+    <button on.click={finale.swim_again()}><Icon name={icons.route}/>"Swim it again"</button>
+  </div>
+}
