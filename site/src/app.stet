@@ -22,7 +22,7 @@ import ./rivalry
 import ./round { Round }
 import ./rules/hunt { Hunt }
 import ./run { Run }
-import ./run_view { Purse, RunCatch }
+import ./run_view { Purse, RunActions, RunCatch }
 import ./runs
 import ./wording { score_words }
 
@@ -78,6 +78,7 @@ view Page() {
       }
       if game.hunt.clues.is_empty() { <Tips/> } else { <Clues/> }
       if runs.shown is none { <p class="score">{score_words(rivalry.book, game.water)}</p> }
+      <RunActions/>
       <PondPicker/>
     </div>
     <dialog.ConfirmDialog/>

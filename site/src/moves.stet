@@ -121,6 +121,22 @@ pub fn show_own_hunt() {
 fn show_run() {
   runs.choose(true)
   follow_run()
+  if runs.shown is none { toasts.show("The saved run is damaged, so it can't be shown.") }
+}
+
+pub fn back_to_run() {
+  show_run()
+
+  // Otherwise a reload would follow the fish's link, and leave the run again.
+  if game.link() is :good(_) { game.drop_link() }
+}
+
+pub action new_run() {
+  skip if running
+
+  if await open_run(puzzle.fresh_run(runs.book.kept?.number), "Start a new run") {
+    game.drop_link()
+  }
 }
 
 pub fn next_in_run() {
@@ -133,28 +149,30 @@ action follow_run_link(number: RunNumber) {
   skip if running
 
   if runs.book.kept is not none { show_run() }
-  await open_run(number)
+  _ = await open_run(number, "Start run {number}")
 
   // Otherwise a reload would put this run in the place of a later one.
   game.drop_link()
 }
 
 // A yes is only for the run that it named. If another tab has started one since, this asks again.
-fn open_run(number: RunNumber) {
+// Returns whether the run was opened.
+fn open_run(number: RunNumber, yes: Str) -> Bool {
   var saving = runs.open(number, none)
   while saving is :refused {
     at_stake = runs.book.at_stake() else panic("only a run that's under way is in the way")
     is_sure = await dialog.confirm(
       "Give up run {at_stake}?",
       detail: "The browser keeps one run, so its purse and its clues will go.",
-      accept: "Start run {number}",
+      accept: yes,
       decline: "Keep my run",
     )
-    if not is_sure { return }
+    if not is_sure { return false }
     saving = runs.open(number, at_stake)
   }
 
   if saving is :saved { show_run() }
+  saving is :saved
 }
 
 // These all refer to tiles of the old pond.

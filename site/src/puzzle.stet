@@ -12,6 +12,14 @@ pub fn fresh(water: Water) -> Puzzle { Puzzle { water, number: Random.below(1_00
 // A run's number decides all of its puzzles.
 pub type RunNumber = Int where 0 <= it <= 999_999
 
+// A new run is never the one that it replaces.
+pub fn fresh_run(replaced: RunNumber?) -> RunNumber {
+  loop {
+    number = Random.below(1_000_000)
+    if replaced != number { return number }
+  }
+}
+
 pub type Link = absent | broken | good(Puzzle) | run(RunNumber)
 
 // Reads the parts of an address such as "?pond=lake&fish=42" or "?run=7".

@@ -24,6 +24,20 @@ pub view Purse(ledger: Ledger) {
   </section>
 }
 
+pub view RunActions() {
+  <div class="actions">
+    if runs.shown is none {
+      if runs.book.kept is not none {
+        <button on.click={moves.back_to_run()}>"Back to the run"</button>
+      }
+      <button on.click={moves.new_run()}>"Start a run"</button>
+    } else {
+      <button on.click={moves.show_own_hunt()}>"Leave the run"</button>
+      <button on.click={moves.new_run()}>"New run"</button>
+    }
+  </div>
+}
+
 pub view RunCatch() {
   <section class="catch" aria-label="Your catch">
     <h3>"That adds {reward} to the purse."</h3>

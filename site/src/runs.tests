@@ -87,3 +87,93 @@ test "the last run's link opens, whatever else is in the address" {
   expect player.run_name() == "Run 999999 Fish 1, in the pool"
   expect player.news() == "It was under tile 20."
 }
+
+test "leaving the run and going back lose nothing, and the run outlasts its tab" {
+  own = Player.linked(:lake, 7)
+  own.click(0)
+  player = Player.in_pool(own.tab, "/?run=7")
+  player.click(0)
+  player.tab.click("Leave the run")
+  expect player.headline() == "1,008 tiles could hide it" and player.figures() == ""
+  player.tab.reload()
+  expect player.headline() == "1,008 tiles could hide it"
+  player.tab.click("Back to the run")
+  expect player.headline() == "56 tiles could hide it" and player.figures() == "11 0 0"
+  player.tab.close()
+
+  afresh = Player.in_pool(open_blank_tab(), "/")
+  expect afresh.headline() == "232 tiles could hide it"
+  afresh.tab.click("Back to the run")
+  expect afresh.headline() == "56 tiles could hide it" and afresh.figures() == "11 0 0"
+}
+
+test "a reload stays in the run, though the tab began with a fish's link" {
+  button = each("Start a run", "Back to the run")
+  _ = Player.in_run(7)
+  player = Player.linked(:lake, 7)
+  player.tab.click(button)
+  player.tab.reload()
+  expect player.headline() == "85 tiles could hide it" and player.figures() == "12 0 0"
+  player.tab.click("Leave the run")
+  player.tab.click("Ask tile 1")
+  expect player.clues() == ["6 Cool at tile 1 1,008 left"]
+}
+
+test "a pond or a fish's link acts on the tab's own hunt, while the run waits" {
+  own = Player.linked(:lake, 7)
+  own.click(0)
+  player = Player.in_pool(own.tab, "/?run=7")
+  player.click(0)
+  player.tab.click("Marsh")
+  player.tab.click("Keep looking")
+  expect player.headline() == "1,008 tiles could hide it"
+
+  player.tab.click("Back to the run")
+  player.tab.visit("/?pond=lake&fish=7")
+  expect player.headline() == "1,008 tiles could hide it" and player.figures() == ""
+
+  player.tab.click("Back to the run")
+  player.tab.click("Marsh")
+  player.tab.click("Hide a new fish")
+  expect player.headline() == "441 tiles could hide it" and player.figures() == ""
+
+  // The tab's own hunt now has no clues to lose, whatever the run has.
+  player.tab.click("Back to the run")
+  player.tab.visit("/?pond=pond&fish=1")
+  expect player.headline() == "232 tiles could hide it" and player.tab.count(css("dialog")) == 0
+  player.tab.click("Back to the run")
+  expect player.headline() == "56 tiles could hide it" and player.figures() == "11 0 0"
+}
+
+test "a button only replaces a run that has a question after a yes" {
+  button = each("New run", "Start a run")
+  player = Player.in_run(7)
+  player.click(0)
+  before = player.tab.stored(:local, "runs")
+  if button == "Start a run" { player.tab.click("Leave the run") }
+  player.tab.click(button)
+  player.tab.click("Keep my run")
+  player.tab.click(button)
+  player.tab.press("escape")
+  expect player.tab.stored(:local, "runs") == before
+
+  player.tab.click(button)
+  player.tab.click("Start a new run")
+  second = player.run_name()
+  expect player.figures() == "12 0 0" and not second.starts_with("Run 7 ")
+  player.tab.click("New run")
+  expect player.tab.count(css("dialog")) == 0 and player.run_name() != second
+}
+
+test "a damaged run isn't shown, and another can be started" {
+  tab = open_blank_tab()
+  kept =
+    `{"number":7,"is_practice":false,"earlier":0,"paid":1,"asked":[85],"free":[],"is_caught":false}`
+  tab.store(:local, "runs", `{"kept":` + kept + `,"best":4,"tried":[7]}`)
+  player = Player.in_pool(tab, "/")
+  tab.click("Back to the run")
+  expect tab.is_visible("The saved run is damaged, so it can't be shown.")
+  tab.click("Start a run")
+  tab.click("Start a new run")
+  expect player.figures() == "12 0 4"
+}
