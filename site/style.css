@@ -103,10 +103,16 @@ html, body { background: var(--night) }
   background: var(--slate);
 }
 
+.mark { margin: 0 }
+.mark b { color: var(--gold) }
+
 /* The forecast's parts have fixed sizes, so that nothing jumps as the mouse crosses the pond. */
 .forecast header { display: flex; gap: 0.75rem; align-items: center; height: 2.5rem }
 .forecast header p { flex: 1; margin: 0; line-height: 1.25 }
 .forecast header button { flex: none; width: 7.5rem; padding-inline: 0 }
+.forecast header button:has(small) { flex-direction: column; gap: 0; height: 2.5rem; line-height: 1.15 }
+.forecast header button small { color: inherit; font-weight: 700 }
+.forecast header button.free { background: var(--gold); color: #3a2500 }
 .forecast header button:disabled { background: var(--slate-edge); color: #c3d4d8; opacity: 1 }
 .forecast small { display: block; color: var(--muted-foreground); font-size: 0.75rem }
 
@@ -149,6 +155,9 @@ html, body { background: var(--night) }
 
 .clue:hover { background: #ffffff12 }
 .clue small { color: var(--muted-foreground); font-variant-numeric: tabular-nums }
+
+.clue .price { padding: 0.05rem 0.4rem; border-radius: 1rem; background: var(--slate) }
+.clue .price.free { background: var(--gold); color: #3a2500 }
 
 .pad {
   display: grid;

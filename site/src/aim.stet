@@ -4,6 +4,7 @@ import ./geometry/plane { Point }
 import ./rules/distance { steps_from }
 import ./rules/forecast
 import ./rules/pond { Tile }
+import ./runs
 import ./viewpoint
 
 // The mouse is over a point of the disk, over a clue in the list, or neither.
@@ -26,6 +27,10 @@ pub live tile = @hovered else viewpoint.destination
 pub fn confirm() -> Tile { @tile }
 
 pub live clue = game.hunt.clue_at(@tile)
+
+// A question only has a price in a run, and then only if it's a new one.
+pub live is_free: Bool? = if runs.shown is some(run) and @clue is none { run.is_free(@tile) } else { none }
+
 pub live outcomes = forecast.outcomes(game.hunt.pond, game.lit_tiles, @tile)
 pub live streams = forecast.streams(game.hunt.pond, game.lit_tiles, @tile)
 

@@ -12,6 +12,7 @@ import ./game
 import ./geometry/camera { Camera }
 import ./geometry/dial { Dial }
 import ./keys
+import ./mark_view { Mark }
 import ./masthead { Masthead }
 import ./moves
 import ./panel { Actions, Clues, Standing, Tips }
@@ -74,6 +75,7 @@ view Page() {
         if runs.shown is none { <CatchView/> } else { <RunCatch/> }
       } else {
         <Actions/>
+        if runs.shown is some(run) { <Mark run={run} key={run.ledger}/> }
         <Forecast/>
       }
       if game.hunt.clues.is_empty() { <Tips/> } else { <Clues/> }

@@ -4,7 +4,7 @@ import ./game
 import ./heat { heat_of }
 import ./moves
 import ./rules/forecast { Outcome, average_left }
-import ./wording { in_steps, name_of }
+import ./wording { in_steps, name_of, price_words }
 
 pub view Forecast() {
   live tallest = aim.outcomes.map(outcome => outcome.left).max() else 1
@@ -25,8 +25,14 @@ pub view Forecast() {
 
 // app.stet's claims let this view ask, and no other part of the panel, so it holds nothing else.
 view AskButton() {
-  <button class="primary" disabled={aim.clue is not none} on.click={moves.ask(aim.confirm())}>
+  <button
+    class="primary"
+    class.free={aim.is_free == true}
+    disabled={aim.clue is not none}
+    on.click={moves.ask(aim.confirm())}
+  >
     "Ask {name_of(aim.tile)}"
+    if aim.is_free is some(is_free) { " " <small>{price_words(is_free)}</small> }
   </button>
 }
 

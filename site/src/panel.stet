@@ -5,6 +5,7 @@ import ./game
 import ./heat { heat_of }
 import ./moves
 import ./rules/hunt { Clue }
+import ./runs
 import ./wording { in_steps, name_of, news }
 
 pub view Standing() {
@@ -51,15 +52,22 @@ pub view Clues() {
 }
 
 view ClueRow(clue: Clue) {
+  // Only a run's questions have a price.
+  live price = runs.shown.map(run => if run.ledger.free.has(clue.tile) { "free" } else { "paid" })
+  live spoken_price = @price.map(word => ", {word}") else ""
+
   <button
     class="plain clue"
-    aria-label="Go to {name_of(clue.tile)}, which said {in_steps(clue.steps)}"
+    aria-label="Go to {name_of(clue.tile)}, which said {in_steps(clue.steps)}{@spoken_price}"
     on.click={moves.go_to_clue(clue.tile)}
     on.pointerenter={aim.point(:clue(clue.tile))}
     on.pointerleave={aim.point(:nothing)}
   >
     <Pad steps={clue.steps}/>
-    <span>"{heat_of(clue.steps).word} " <small>"at {name_of(clue.tile)}"</small></span>
+    <span>
+      "{heat_of(clue.steps).word} " <small>"at {name_of(clue.tile)}"</small>
+      if @price is some(word) { " " <small class="price" class.free={word == "free"}>{word}</small> }
+    </span>
     <small>"{clue.left.with_commas()} left"</small>
   </button>
 }

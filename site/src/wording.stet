@@ -31,6 +31,21 @@ pub fn route_words(route: [Tile]) -> Text {
   "The gold route is a shortest one from {name_of(start)}: {in_steps(route.size - 1)}."
 }
 
+pub fn price_words(is_free: Bool) -> Str {
+  if is_free { "free" } else { "costs 1" }
+}
+
+pub fn beating_words(count: Int?) -> Text {
+  match count {
+    none => "The tiles that beat it couldn't be counted."
+    some(0) => "No tile beats it."
+    some(1) => "1 tile beats it, and is free."
+    some(many) => "{many.with_commas()} tiles beat it, and are free."
+  }
+}
+
+expect beating_words(1) == "1 tile beats it, and is free."
+
 pub fn verdict_words(entry: Catch) -> Text {
   match entry.verdict() {
     :won => "You beat the heron, {entry.player} to {entry.heron}!"

@@ -1,0 +1,18 @@
+// The mark, and how many tiles beat it.
+import worker
+import ./rules/mark { count_beating }
+import ./run { Run }
+import ./wording { beating_words }
+
+// The caller's key starts this afresh at each move, so a count is never shown for another mark.
+pub view Mark(run: Run) {
+  var beating = "Counting the tiles that beat it…"
+
+  // A worker counts, so that no answer or drag has to wait for it.
+  task count {
+    (pond, lit, mark) = (run.round.hunt.pond, run.round.hunt.lit_tiles(), run.mark)
+    @beating = beating_words(await worker.run(() => count_beating(pond, lit, mark)))
+  }
+
+  <p class="mark">"The mark is " <b>{run.mark.to_fixed(1)}</b> ". {@beating}"</p>
+}
