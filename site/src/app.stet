@@ -23,7 +23,7 @@ import ./rivalry
 import ./round { Round }
 import ./rules/hunt { Hunt }
 import ./run { Run }
-import ./run_view { Purse, RunActions, RunCatch }
+import ./run_view { Purse, RunActions, RunCatch, RunEnd }
 import ./runs
 import ./wording { score_words }
 
@@ -73,6 +73,8 @@ view Page() {
       <Standing/>
       if game.hunt.is_won() {
         if runs.shown is none { <CatchView/> } else { <RunCatch/> }
+      } else if runs.shown is some(run) and run.ledger.has_ended() {
+        <RunEnd ledger={run.ledger}/>
       } else {
         <Actions/>
         if runs.shown is some(run) { <Mark run={run} key={run.ledger}/> }

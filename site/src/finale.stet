@@ -1,4 +1,4 @@
-// Once the fish is caught, the view glides to it along a shortest route.
+// Once the fish is caught or has got away, the view glides to it along a shortest route.
 import ./game
 import ./rules/distance
 import ./rules/pond { Tile }
@@ -10,7 +10,7 @@ var picked: Tile? = none
 // Otherwise it's the first question, or the pond's middle if that question was a lucky guess.
 live start = @picked else (if game.hunt.clues.size > 1 { game.hunt.clues[0].tile } else { 0 })
 
-pub live route: List<Tile> = match game.hunt.caught_at() {
+pub live route: List<Tile> = match game.fish {
   some(fish) => distance.route(game.hunt.pond, @start, fish)
   none => []
 }

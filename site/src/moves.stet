@@ -21,10 +21,8 @@ pub fn ask(tile: Tile) {
   clue = game.ask(tile) else return
   surface.splash(clue)
   sound.play_answer(clue.steps)
-  if game.hunt.is_won() {
-    if runs.shown is none { rivalry.record_catch() }
-    finale.celebrate()
-  }
+  if game.hunt.is_won() and runs.shown is none { rivalry.record_catch() }
+  if game.is_over { finale.celebrate() }
 }
 
 // The next question is about this tile, and not whichever one slides under a resting mouse.
@@ -34,7 +32,7 @@ fn visit(tile: Tile) {
 }
 
 pub fn go_to_clue(tile: Tile) {
-  is_route = game.hunt.is_won() and game.hunt.caught_at() != tile
+  is_route = game.is_over and game.fish != tile
   if is_route { finale.swim_from(tile) } else { visit(tile) }
 }
 
@@ -186,10 +184,16 @@ fn leave_pond() {
 pub action copy_challenge() {
   skip if running
 
-  link = "{window.location.origin}{window.location.pathname}{game.current.query()}"
-  count = game.hunt.clues.size.with_noun("question", "questions")
-  if await Clipboard.write("I caught this fish in {count}. Can you do better? {link}") {
-    toasts.show("Copied a link to this same fish.", kind: :success)
+  (subject, feat, query) = if runs.shown?.ledger is some(ledger) {
+    ("run", "{ledger.caught()} fish in this run", "?run={ledger.number}")
+  } else {
+    count = game.hunt.clues.size.with_noun("question", "questions")
+    ("fish", "this fish in {count}", game.current.query())
+  }
+
+  link = "{window.location.origin}{window.location.pathname}{query}"
+  if await Clipboard.write("I caught {feat}. Can you do better? {link}") {
+    toasts.show("Copied a link to this same {subject}.", kind: :success)
   } else {
     toasts.show("This browser wouldn't copy the link, which is {link}", duration: 0s)
   }

@@ -15,13 +15,15 @@ pub view Standing() {
     <h2>
       if game.hunt.is_won() {
         "Caught in " <b class="gold">{game.hunt.clues.size.with_noun("question", "questions")}</b>
+      } else if game.is_over {
+        "The fish " <b class="gold">"got away"</b>
       } else if @count == 1 {
         <b>"1 tile"</b> " is left. Go and ask it!"
       } else {
         <b>"{@count.with_commas()} tiles"</b> " could hide it"
       }
     </h2>
-    <p>{news(game.hunt)}</p>
+    <p>{news(game.hunt, runs.shown?.escaped_from())}</p>
   </section>
 }
 

@@ -60,7 +60,7 @@ pub fn wipe(canvas: HTMLCanvasElement) -> Brush? {
 fn paint(brush: Brush) {
   bank.paint_bank(brush, game.tiling, @bank_patch)
   water.paint_water(brush, game.tiling, game.hunt.lit)
-  if game.hunt.is_won() {
+  if game.is_over {
     trail.paint_trail(brush, game.tiling, finale.route)
   } else {
     paint_guides(brush)

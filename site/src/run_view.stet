@@ -33,7 +33,9 @@ pub view RunActions() {
       <button on.click={moves.new_run()}>"Start a run"</button>
     } else {
       <button on.click={moves.show_own_hunt()}>"Leave the run"</button>
-      <button on.click={moves.new_run()}>"New run"</button>
+      if runs.shown?.ledger.has_ended() == false {
+        <button on.click={moves.new_run()}>"New run"</button>
+      }
     }
   </div>
 }
@@ -48,5 +50,17 @@ pub view RunCatch() {
   </section>
   <div class="actions">
     <button on.click={finale.swim_again()}><Icon name={icons.route}/>"Swim it again"</button>
+  </div>
+}
+
+pub view RunEnd(ledger: Ledger) {
+  <section class="catch" aria-label="The end of your run">
+    <h3>"You caught {ledger.caught()} fish. Your best is {runs.book.best}."</h3>
+    <p class="route">{route_words(finale.route)}</p>
+    <button class="primary" on.click={moves.new_run()}><Icon name={icons.fish}/>"New run"</button>
+  </section>
+  <div class="actions">
+    <button on.click={finale.swim_again()}><Icon name={icons.route}/>"Swim it again"</button>
+    <button on.click={moves.copy_challenge()}><Icon name={icons.link}/>"Challenge a friend"</button>
   </div>
 }

@@ -20,7 +20,7 @@ pub fn splash(clue: Clue) {
 pub fn reset() { @ripple = none }
 
 task keep_time {
-  run while game.hunt.is_won() or @ripple is not none
+  run while game.is_over or @ripple is not none
 
   var last_frame = await Window.next_frame()
   loop {
@@ -45,7 +45,7 @@ task repaint {
 
 fn paint(brush: Brush) {
   if @ripple is some(ripple) { paint_ripple(brush, game.tiling, ripple) }
-  if game.hunt.caught_at() is some(tile) {
+  if game.fish is some(tile) {
     paint_fish(brush, brush.circle_around(game.tiling.centers[tile], 0.55), @seconds)
   }
 }

@@ -11,7 +11,8 @@ pub fn name_of(tile: Tile) -> Text { "tile {tile + 1}" }
 pub fn in_steps(count: Int) -> Text { count.with_noun("step", "steps") }
 
 // The latest answer, and how it compares with the one before.
-pub fn news(hunt: Hunt) -> Text {
+pub fn news(hunt: Hunt, escaped_from: Tile?) -> Text {
+  if escaped_from is some(tile) { return "The purse is empty. It was under {name_of(tile)}." }
   match hunt.clues {
     [] => "Pick any tile, and it will tell you how many steps away the golden fish is."
     [.., last] if last.steps == 0 => "It was under {name_of(last.tile)}."
