@@ -136,6 +136,9 @@ html, body { background: var(--night) }
 .catch dd { display: flex; flex-wrap: wrap; gap: 0.2rem; margin: 0 }
 .catch .pad { width: 1.5rem; height: 1.5rem; font-size: 0.8rem }
 
+/* This keeps clear of where the Ask button is, so that a double click can't press both. */
+.catch.in-run button { justify-self: start }
+
 .clues { flex: 1; min-height: 5rem; margin: 0; padding: 2px; list-style: none; overflow-y: auto }
 .clues li { margin: 0 }
 .tips { flex: 1; display: grid; align-content: start; gap: 0.6rem; margin: 0; padding: 0.5rem }
@@ -214,4 +217,9 @@ dialog { border-color: var(--slate-edge); background: var(--slate) }
   .purse + .basin { width: min(100%, 42rem, 100svh - 8rem) }
   .panel { flex: auto; width: calc(min(100%, 42rem) + 8px) }
   .clues { min-height: 0 }
+}
+
+/* Here the mark's count may take a second line, and mustn't move the Ask button as it arrives. */
+@media (max-width: 23rem) {
+  .mark { min-height: 2lh }
 }

@@ -29,6 +29,22 @@ test "a broken link's notice is in sight, and covers nothing, in any window" {
   expect not tab.overflows_horizontally(css("html"))
 }
 
+test "a run's purse stays in sight however far the page is scrolled, in any window" {
+  (width, height) = each((320, 640), (390, 750), (667, 375), (844, 390), (834, 1100), (1280, 600))
+  tab = open_blank_tab()
+  tab.resize(width, height)
+  _ = Player.in_pool(tab, "/?run=7")
+  water = tab.bounding_box(pond())
+  expect water.width.is_near(water.height, 1.0) and water.y + water.height <= F64(height)
+  expect not water.overlaps(tab.bounding_box(css(".purse")))
+
+  tab.focus("Lake")
+  (last, purse) = (tab.bounding_box("Lake"), tab.bounding_box(css(".purse")))
+  expect last.y < F64(height) and purse.y >= 0.0 and purse.y + purse.height <= last.y
+  expect not tab.overflows_horizontally(css("html"))
+  expect not tab.overflows_horizontally(css(".panel"))
+}
+
 // A new canvas is 300 by 150, so at this size it has the right width before it has been sized.
 test "a pond that opens just 300 pixels wide is drawn where its tiles are" {
   tab = open_blank_tab()

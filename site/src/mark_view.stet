@@ -6,7 +6,7 @@ import ./wording { beating_words }
 
 // The caller's key starts this afresh at each move, so a count is never shown for another mark.
 pub view Mark(run: Run) {
-  var beating = "Counting the tiles that beat it…"
+  var beating = "Counting what beats it…"
 
   // A worker counts, so that no answer or drag has to wait for it.
   task count {

@@ -75,7 +75,7 @@ test "an answer doesn't wait for the count, and an old count is never shown with
   player = Player.in_run(7)
   player.tab.press("a")
   expect player.headline() == "56 tiles could hide it"
-  expect mark(player) == "The mark is 14.2. Counting the tiles that beat it…"
+  expect mark(player) == "The mark is 14.2. Counting what beats it…"
 
   // This comes while that count is still being made.
   player.hover(1)

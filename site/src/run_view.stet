@@ -41,7 +41,7 @@ pub view RunActions() {
 }
 
 pub view RunCatch() {
-  <section class="catch" aria-label="Your catch">
+  <section class="catch in-run" aria-label="Your catch">
     <h3>"That adds {reward} to the purse."</h3>
     <p class="route">{route_words(finale.route)}</p>
     <button class="primary" on.click={moves.next_in_run()}>
@@ -54,7 +54,7 @@ pub view RunCatch() {
 }
 
 pub view RunEnd(ledger: Ledger) {
-  <section class="catch" aria-label="The end of your run">
+  <section class="catch in-run" aria-label="The end of your run">
     <h3>"You caught {ledger.caught()} fish. Your best is {runs.book.best}."</h3>
     <p class="route">{route_words(finale.route)}</p>
     <button class="primary" on.click={moves.new_run()}><Icon name={icons.fish}/>"New run"</button>

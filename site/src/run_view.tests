@@ -62,19 +62,15 @@ test "an ended run can be shared, stays ended at its link, and is replaced witho
   expect player.passes_through(1s) == [0] and not player.shows_fish(59)
 }
 
-test "a double click on a run's last question, or on Next fish, does only the one thing" {
-  (width, height) = each((1280, 800), (390, 750))
-  ending = down_to_one()
-  ending.tab.resize(width, height)
-  ending.tab.press("h")
-  wait(2s)
-  ending.tab.double_click(css(".forecast button"))
-  expect ending.headline() == "The fish got away"
-
-  var player = Player.in_pool(open_blank_tab(browser: "other"), "/?run=7")
+// Otherwise the second click of two could spend a question, or sweep away the end of a run.
+test "no button that moves a run on is ever where the Ask button was" {
+  (width, height) = each((1280, 800), (320, 640))
+  (tile, button) = each((11, "New run"), (59, "Next fish"))
+  player = down_to_one()
   player.tab.resize(width, height)
   wait(100ms)
-  player.ask(59)
-  player.tab.double_click("Next fish")
-  expect player.run_name() == "Run 7 Fish 2, in the pond" and player.clues().is_empty()
+  ask = player.tab.bounding_box(css(".forecast button"))
+  player.ask(tile)
+  box = player.tab.bounding_box(button)
+  expect box.x + box.width < ask.x
 }
