@@ -106,9 +106,17 @@ action switch_to(next: Puzzle, warning: Text) {
 
 // Brings the page up to date with the kept run, and with whether this tab shows it.
 pub fn follow_run() {
-  if runs.shown?.ledger == runs.wanted { return }
-  leave_pond()
+  before = runs.shown?.ledger
+  if before == runs.wanted { return }
+
+  // If another tab has only asked a question, the view can stay where the player has put it.
+  is_same_hunt = before is some(was)
+    and runs.wanted is some(now)
+    and now.follows(was)
+    and now.puzzle() == was.puzzle()
+  if not is_same_hunt { leave_pond() }
   runs.reopen()
+  if is_same_hunt and game.is_over { finale.celebrate() }
 }
 
 pub fn show_own_hunt() {
@@ -139,7 +147,6 @@ pub action new_run() {
 
 pub fn next_in_run() {
   runs.next_fish()
-  follow_run()
   game.drop_link()
 }
 

@@ -1,4 +1,5 @@
 // The run that the browser keeps, and whether this tab shows it.
+import json
 import storage
 import widgets/toasts
 import ./ledger { Ledger }
@@ -8,8 +9,11 @@ import ./rules/pond { Tile }
 import ./run { Run }
 import ./runbook { Runbook }
 
-live saved =
-  storage.slot("runs", Runbook(), shows_notice: false, on.outside_change: moves.follow_run())
+const saved_as = "runs"
+
+// This is only for reading. A slot goes on showing a change that it couldn't save, which a reload
+// would refund, so `change` does the saving.
+live saved = storage.slot(saved_as, Runbook(), on.outside_change: moves.follow_run())
 
 live is_chosen = storage.slot("shows_run", false, area: :tab, on.outside_change: moves.come_back())
 
@@ -36,8 +40,9 @@ pub type Saving = saved | refused | failed
 
 // It's refused if another run is under way, and isn't the one that was given up.
 pub fn open(number: RunNumber, given_up: RunNumber?) -> Saving {
-  before = latest()
-  settle(before, @saved.change(it => it.open(number, given_up)))
+  saving = change((edit latest) => latest.open(number, given_up))
+  @saved.read_again()
+  saving
 }
 
 // Returns false if nothing was asked. The answer isn't shown until its price has been saved.
@@ -45,7 +50,10 @@ pub fn ask(tile: Tile) -> Bool {
   var run = @shown else return false
   seen = copy run.ledger
   if not run.ask(tile) or not record(seen, run.ledger) { return false }
+
+  // In this order, the page is up to date as it hears of the save, and needn't replay the hunt.
   @shown = run
+  @saved.read_again()
   true
 }
 
@@ -54,14 +62,13 @@ pub fn next_fish() {
   if not seen.is_caught { return }
   var next = copy seen
   next.next_fish()
-  _ = record(seen, next)
+  if record(seen, next) { @saved.read_again() }
 }
 
 fn record(seen: Ledger, next: Ledger) -> Bool {
   proved require next.follows(seen)
 
-  before = latest()
-  saving = settle(before, @saved.change(it => it.record(seen, next)))
+  saving = change((edit latest) => latest.record(seen, next))
   if saving is :refused {
     toasts.show("The run has moved on in another tab. Here's how it stands.")
   }
@@ -69,17 +76,16 @@ fn record(seen: Ledger, next: Ledger) -> Bool {
   saving is :saved
 }
 
-// A tab that was frozen may not have heard of another's move yet.
-fn latest() -> Runbook {
+// This starts from what's saved, since a tab that was frozen may not have heard of another's move.
+fn change(make_change: fn(edit Runbook) -> Bool) -> Saving {
+  text = Storage.get(:local, saved_as)
   @saved.read_again()
-  @book
-}
+  var changed = copy @book
+  if not make_change(edit changed) { return :refused }
+  if changed == @book or Storage.set_if_unchanged(:local, saved_as, text, json.encode(changed)) {
+    return :saved
+  }
 
-// A slot goes on holding what it couldn't save. A reload would refund that, so it's taken back.
-fn settle(before: Runbook, is_accepted: Bool) -> Saving {
-  if not is_accepted { return :refused }
-  if not @saved.has_failed { return :saved }
-  @saved.change(it => it = copy before)
   toasts.show("This browser wouldn't save the run, so nothing has changed.", kind: :error)
   :failed
 }
