@@ -23,6 +23,22 @@ pub view Help(on.close) {
       "lit tiles all share one trunk, and every distant tile tells you much the same thing. Watch "
       "the pale lines, and ask where they branch into routes of different lengths."
     </p>
+    <h3>"The run"</h3>
+    <p>
+      "A run is fish after fish, in each pond in turn, from one purse of 12 questions. Each question "
+      "costs one, and each catch adds 3. If a question empties the purse without a catch, the fish "
+      "gets away and the run is over."
+    </p>
+    <p>
+      "Good questions are free. The mark is the chart's average for the tile that the heron would "
+      "hint at, and any tile with a lower average is free to ask, even a dark one. A tie pays. The "
+      "chart's button gives the price before you ask, and hints cost nothing."
+    </p>
+    <p>
+      "The browser keeps one run, which you can leave and go back to, and the most fish that you've "
+      "caught in one. Starting a run in which you've already asked a question is practice, and sets "
+      "no best."
+    </p>
     <h3>"Keys"</h3>
     <shortcuts.Sheet commands={keys.commands}/>
     <button class="primary" on.click={on.close()}>"Back to the pond"</button>

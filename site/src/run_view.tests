@@ -74,3 +74,10 @@ test "no button that moves a run on is ever where the Ask button was" {
   box = player.tab.bounding_box(button)
   expect box.x + box.width < ask.x
 }
+
+test "the help explains the run" {
+  player = Player.in_run(7)
+  player.tab.click("How to play")
+  expect player.tab.is_visible("The run")
+  expect player.tab.has_text(css(".help"), "any tile with a lower average is free to ask")
+}
