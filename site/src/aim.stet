@@ -29,7 +29,11 @@ pub fn confirm() -> Tile { @tile }
 pub live clue = game.hunt.clue_at(@tile)
 
 // A question only has a price in a run, and then only if it's a new one.
-pub live is_free: Bool? = if runs.shown is some(run) and @clue is none { run.is_free(@tile) } else { none }
+pub live is_free: Bool? = if runs.shown is some(run) and @clue is none {
+  run.is_free(@tile)
+} else {
+  none
+}
 
 pub live outcomes = forecast.outcomes(game.hunt.pond, game.lit_tiles, @tile)
 pub live streams = forecast.streams(game.hunt.pond, game.lit_tiles, @tile)

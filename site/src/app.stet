@@ -12,6 +12,7 @@ import ./game
 import ./geometry/camera { Camera }
 import ./geometry/dial { Dial }
 import ./keys
+import ./ledger { Ledger }
 import ./mark_view { Mark }
 import ./masthead { Masthead }
 import ./moves
@@ -24,6 +25,7 @@ import ./round { Round }
 import ./rules/hunt { Hunt }
 import ./run { Run }
 import ./run_view { Purse, RunActions, RunCatch, RunEnd }
+import ./runbook { Runbook }
 import ./runs
 import ./wording { score_words }
 
@@ -46,6 +48,14 @@ claim never uses fresh except [game.opening, PondPicker, CatchView]
 claim before Round.begin(_, _) {
   Hunt.is_half_done returned false or dialog.confirm returned true
 }
+
+// A run that's under way is only replaced if it's named as given up, and that takes a yes.
+claim never uses Runbook.open except [runs.open]
+claim before runs.open(_, given_up) { given_up is none or dialog.confirm returned true }
+
+// Nothing else changes the kept run but a move forward from how it stands.
+claim never uses runs.change except [runs.open, runs.record]
+claim never uses Ledger.enter except [Run.ask]
 
 // A question takes a tap on that tile, the shortcut, a key on the pond or the forecast's button.
 // A key has to be pressed afresh. Which keys those are is left to the tests.
@@ -81,7 +91,9 @@ view Page() {
         <Forecast/>
       }
       if game.hunt.clues.is_empty() { <Tips/> } else { <Clues/> }
-      if runs.shown is none { <p class="score">{score_words(rivalry.book, game.water)}</p> }
+      if runs.shown is none {
+        <p class="score">{score_words(rivalry.book, game.water)}</p>
+      }
       <RunActions/>
       <PondPicker/>
     </div>

@@ -26,7 +26,12 @@ pub live hunt = @shown.hunt
 pub live lit_tiles = @hunt.lit_tiles()
 
 // Where the fish is, once it has been caught or has got away.
-pub live fish: Tile? = if runs.shown?.escaped_from() is some(tile) { tile } else { @hunt.caught_at() }
+pub live fish: Tile? = if runs.shown?.escaped_from() is some(tile) {
+  tile
+} else {
+  @hunt.caught_at()
+}
+
 pub live is_over = @fish is not none
 
 // The page shows the hunt that's saved, so the next save can't erase clues behind the player's

@@ -83,5 +83,6 @@ pub fn Ledger.follows(self, before: Ledger) -> Bool {
   (@number, @is_practice) == (before.number, before.is_practice)
     and @paid >= before.paid
     and @caught() >= before.caught()
-    and (@earlier > before.earlier or (@earlier == before.earlier and @asked.starts_with(before.asked)))
+    and (@earlier > before.earlier
+      or (@earlier == before.earlier and @asked.starts_with(before.asked)))
 }

@@ -127,7 +127,9 @@ pub fn show_own_hunt() {
 fn show_run() {
   runs.choose(true)
   follow_run()
-  if runs.shown is none { toasts.show("The saved run is damaged, so it can't be shown.") }
+  if runs.shown is none {
+    toasts.show("The saved run is damaged, so it can't be shown.")
+  }
 }
 
 pub fn back_to_run() {

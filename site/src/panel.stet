@@ -68,7 +68,9 @@ view ClueRow(clue: Clue) {
     <Pad steps={clue.steps}/>
     <span>
       "{heat_of(clue.steps).word} " <small>"at {name_of(clue.tile)}"</small>
-      if @price is some(word) { " " <small class="price" class.free={word == "free"}>{word}</small> }
+      if @price is some(word) {
+        " " <small class="price" class.free={word == "free"}>{word}</small>
+      }
     </span>
     <small>"{clue.left.with_commas()} left"</small>
   </button>

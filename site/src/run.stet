@@ -75,6 +75,7 @@ pub proof fn resumes_as_it_was(run: Run) {
   claim if Run.resume(run.ledger) returns resumed { identical(resumed, some(run)) }
 
   prove run.ledger.progress() == run.round.progress()
+
   replays_to_itself(run.round)
   if Run.resume(run.ledger) returns resumed {
     prove identical(Round(run.ledger.progress()), run.round)

@@ -1,4 +1,3 @@
-import ./geometry/waters { Water }
 import ./puzzle { Puzzle, RunNumber }
 import ./rules/mark { count_beating }
 

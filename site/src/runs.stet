@@ -47,6 +47,8 @@ pub fn open(number: RunNumber, given_up: RunNumber?) -> Saving {
 
 // Returns false if nothing was asked. The answer isn't shown until its price has been saved.
 pub fn ask(tile: Tile) -> Bool {
+  claim if result { record returned true }
+
   var run = @shown else return false
   seen = copy run.ledger
   if not run.ask(tile) or not record(seen, run.ledger) { return false }
