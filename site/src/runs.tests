@@ -177,3 +177,11 @@ test "a damaged run isn't shown, and another can be started" {
   tab.click("Start a new run")
   expect player.figures() == "12 0 4"
 }
+
+test "a run survives being poked at random" {
+  set_time_limit(120s)
+  player = Player.in_run(7)
+  player.click(0)
+  player.tab.set_frame_rate(5)
+  player.tab.run_random_steps(40)
+}
