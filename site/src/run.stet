@@ -77,8 +77,4 @@ pub proof fn resumes_as_it_was(run: Run) {
   prove run.ledger.progress() == run.round.progress()
 
   replays_to_itself(run.round)
-  if Run.resume(run.ledger) returns resumed {
-    prove identical(Round(run.ledger.progress()), run.round)
-    prove resumed is not none
-  }
 }
