@@ -1,6 +1,7 @@
 // A run's accounts, which are all that's saved of it. They cover the earlier fish by their totals,
 // so a long run opens as quickly as a short one.
 import json { Json }
+import time { Date }
 import ./geometry/waters { Water }
 import ./puzzle { Puzzle, RunNumber }
 import ./round { Progress }
@@ -12,6 +13,8 @@ pub const reward = 3
 pub type Ledger {
   pub readonly number: RunNumber,
   pub readonly is_practice: Bool,
+  // The day whose run this is. An ordinary run has none.
+  pub readonly day: Date? = none,
   // The fish that were caught before this one.
   pub readonly earlier: Size,
   // The questions that weren't free, in the whole run.
@@ -27,11 +30,11 @@ pub type Ledger {
 
 pub Ledger is Json
 
-pub fn Ledger.new(number: RunNumber, is_practice: Bool) -> Ledger {
-  claim result.number == number and result.is_practice == is_practice
+pub fn Ledger.new(number: RunNumber, is_practice: Bool, day: Date? = none) -> Ledger {
+  claim result.number == number and result.is_practice == is_practice and result.day == day
   claim result.purse() == 12 and result.caught() == 0 and not result.has_question()
 
-  Ledger { number, is_practice, earlier: 0, paid: 0, asked: [], free: [], is_caught: false }
+  Ledger { number, is_practice, day, earlier: 0, paid: 0, asked: [], free: [], is_caught: false }
 }
 
 pub fn Ledger.caught(self) -> Int { @earlier + Int(@is_caught) }
@@ -80,7 +83,7 @@ pub fn Ledger.next_fish(edit self) {
 
 // Whether this is that same run, with nothing refunded or taken back.
 pub fn Ledger.follows(self, before: Ledger) -> Bool {
-  (@number, @is_practice) == (before.number, before.is_practice)
+  (@number, @is_practice, @day) == (before.number, before.is_practice, before.day)
     and @paid >= before.paid
     and @caught() >= before.caught()
     and (@earlier > before.earlier

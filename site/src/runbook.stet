@@ -1,6 +1,8 @@
 // What the browser keeps about runs. It's one value, so that a catch and the best that it sets are
 // saved together.
 import json { Json }
+import time { Date }
+import ./calendar { run_for }
 import ./ledger { Ledger }
 import ./puzzle { RunNumber }
 
@@ -33,24 +35,31 @@ pub fn Runbook.at_stake(self) -> RunNumber? {
 
 // Makes this the kept run, unless it is already. Returns false, and changes nothing, if another is
 // under way and isn't the one that was given up.
-pub fn Runbook.open(edit self, number: RunNumber, given_up: RunNumber?) -> Bool {
+pub fn Runbook.open(
+  edit self,
+  number: RunNumber,
+  given_up: RunNumber?,
+  today: Date? = none,
+) -> Bool {
   spec is_kept = (old @kept)?.number == number
   spec would_lose = old @kept is some(ledger)
     and (ledger.caught() > 0 or ledger.asked.size > 0)
     and ledger.purse() > 0
     and given_up != ledger.number
+  spec day = if today is some(date) and run_for(date) == number { today } else { none }
   claim result == (is_kept or not would_lose)
   claim if is_kept or would_lose {
     identical(self, old self)
   } else {
-    @kept == Ledger(number, (old @tried).has(number))
+    @kept == Ledger(number, (old @tried).has(number), day: day)
       and @best == old @best
       and @tried == old @tried
   }
 
   if @kept?.number == number { return true }
   if @at_stake() is not none and @at_stake() != given_up { return false }
-  @kept = Ledger(number, @tried.has(number))
+  is_todays = today.map(run_for) == number
+  @kept = Ledger(number, @tried.has(number), day: if is_todays { today } else { none })
   true
 }
 

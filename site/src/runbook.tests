@@ -1,3 +1,6 @@
+import json
+import time { Date }
+
 fn Runbook.ledger(self) -> Ledger { @kept else panic("a run has been started") }
 
 fn Runbook.pay(edit self, is_catch: Bool = false) {
@@ -51,4 +54,22 @@ test "a move from a run that has since gone on isn't kept" {
   next.enter(29, true, false)
   book.pay()
   expect not book.record(seen, next) and book.ledger().asked == [0]
+}
+
+fn march(day: Int) -> Date { Date { year: 2027, month: 3, day } }
+
+test "a run is a day's only if it's started on that day, and stays what it started as" {
+  (start, day) = each((1, none), (2, some(march(2))), (3, none))
+  var book = Runbook()
+  expect book.open(270302, none, today: march(start)) and book.ledger().day == day
+  book.pay(is_catch: true)
+  book.pay()
+  expect book.open(270302, none, today: march(each(1, 2, 3))) and book.ledger().day == day
+}
+
+test "a run that was saved before there were days' runs is ordinary" {
+  accounts = `"earlier":0,"paid":1,"asked":[0],"free":[],"is_caught":false`
+  kept = `{"number":270301,"is_practice":false,` + accounts + "}"
+  book = json.decode<Runbook>(`{"kept":` + kept + `,"best":4,"tried":[270301]}`)
+  expect book.ledger().day is none and book.ledger().purse() == 11 and book.best == 4
 }

@@ -8,6 +8,7 @@ import ./puzzle { RunNumber }
 import ./rules/pond { Tile }
 import ./run { Run }
 import ./runbook { Runbook }
+import ./today
 
 const saved_as = "runs"
 
@@ -40,7 +41,8 @@ pub type Saving = saved | refused | failed
 
 // It's refused if another run is under way, and isn't the one that was given up.
 pub fn open(number: RunNumber, given_up: RunNumber?) -> Saving {
-  saving = change((edit latest) => latest.open(number, given_up))
+  date = today.date()
+  saving = change((edit latest) => latest.open(number, given_up, today: date))
   @saved.read_again()
   saving
 }
