@@ -58,6 +58,12 @@ html, body { background: var(--night) }
 .purse dt, .purse dd { margin: 0; line-height: 1.15 }
 .purse dd { font-size: 1.3rem; font-weight: 600; font-variant-numeric: tabular-nums }
 
+/* While a tab shows its own hunt, the way to today's run is in the purse's place. */
+
+.game > .today { grid-area: purse; margin-bottom: 0.75rem }
+.today { background: #15323b; color: var(--gold) }
+.today:hover { background: var(--slate-edge) }
+
 /* The pond */
 
 .basin {
@@ -211,12 +217,25 @@ dialog { border-color: var(--slate-edge); background: var(--slate) }
   }
 
   .masthead h1 { font-size: 1.4rem }
-  .top, .purse { width: min(100%, 42rem); margin: 0 }
-  .purse { position: sticky; top: 0; z-index: 1 }
-  .basin { width: min(100%, 42rem, 100svh - 4rem) }
+  .top, .purse, .game > .today { width: min(100%, 42rem); margin: 0 }
+  .purse, .game > .today { position: sticky; top: 0; z-index: 1 }
+  .game > .today { height: 2rem; margin-block: -0.25rem }
+  .basin { width: min(100%, 42rem, 100svh - 6.25rem) }
   .purse + .basin { width: min(100%, 42rem, 100svh - 8rem) }
   .panel { flex: auto; width: calc(min(100%, 42rem) + 8px) }
   .clues { min-height: 0 }
+}
+
+/* A phone on its side has no height to spare, so the button goes beside the pond. */
+@media (max-width: 46rem) and (min-aspect-ratio: 5 / 3) {
+  .game > .today { align-self: end; width: auto; margin-block: 0 -2.75rem }
+  .today + .basin { width: calc(100svh - 4rem) }
+}
+
+/* The name of today's run stays on one line, so that the pond doesn't move at midnight. */
+@media (max-width: 23rem) {
+  .purse { padding-inline: 0.75rem }
+  .purse, .purse dl { gap: 0.5rem }
 }
 
 /* Here the mark's count may take a second line, and mustn't move the Ask button as it arrives. */

@@ -24,7 +24,7 @@ import ./rivalry
 import ./round { Round }
 import ./rules/hunt { Hunt }
 import ./run { Run }
-import ./run_view { Purse, RunActions, RunCatch, RunEnd }
+import ./run_view { Purse, RunActions, RunCatch, RunEnd, TodayButton }
 import ./runbook { Runbook }
 import ./runs
 import ./wording { score_words }
@@ -77,7 +77,7 @@ view Page() {
       <Masthead/>
       if game.link() is :broken { <BrokenLink/> }
     </div>
-    if runs.shown is some(run) { <Purse ledger={run.ledger}/> }
+    if runs.shown is some(run) { <Purse ledger={run.ledger}/> } else { <TodayButton/> }
     <PondView/>
     <div class="panel">
       <Standing/>

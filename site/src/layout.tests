@@ -1,4 +1,4 @@
-import test_tabs { css, open_blank_tab, open_tab, wait }
+import test_tabs { BoundingBox, css, open_blank_tab, open_tab, wait }
 import ./playing { Player, pond }
 
 with test_tabs
@@ -43,6 +43,33 @@ test "a run's purse stays in sight however far the page is scrolled, in any wind
   expect last.y < F64(height) and purse.y >= 0.0 and purse.y + purse.height <= last.y
   expect not tab.overflows_horizontally(css("html"))
   expect not tab.overflows_horizontally(css(".panel"))
+}
+
+fn is_in_window(box: BoundingBox, width: Int, height: Int) -> Bool {
+  box.x >= 0.0
+    and box.y >= 0.0
+    and box.x + box.width <= F64(width)
+    and box.y + box.height <= F64(height)
+}
+
+test "the button for today's run is in sight, even after leaving a run, in any window" {
+  (width, height) =
+    each((320, 640), (390, 750), (568, 320), (667, 375), (844, 390), (834, 1100), (1280, 600))
+  tab = open_blank_tab()
+  tab.resize(width, height)
+  _ = Player.in_pool(tab, "/?pond=pool&fish=7")
+  button = tab.bounding_box("Today's run")
+  expect is_in_window(button, width, height)
+  expect [pond(), css(".masthead"), css(".standing")].all(
+    part => not button.overlaps(tab.bounding_box(part))
+  )
+
+  tab.click("Today's run")
+  wait(100ms)
+  expect is_in_window(tab.bounding_box(pond()), width, height)
+  expect not tab.overflows_horizontally(css("html"))
+  tab.click("Leave the run")
+  expect is_in_window(tab.bounding_box("Today's run"), width, height)
 }
 
 // A new canvas is 300 by 150, so at this size it has the right width before it has been sized.

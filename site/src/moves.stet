@@ -12,7 +12,7 @@ import ./puzzle { Puzzle, RunNumber }
 import ./rivalry
 import ./rules/heron
 import ./rules/pond { Tile }
-import ./runs
+import ./runs { Choice }
 import ./sound
 import ./surface
 import ./viewpoint
@@ -142,9 +142,15 @@ pub fn back_to_run() {
 pub action new_run() {
   skip if running
 
-  if await open_run(puzzle.fresh_run(runs.book.kept?.number), "Start a new run") {
+  if await open_run(:numbered(puzzle.fresh_run(runs.book.kept?.number)), "Start a new run") {
     game.drop_link()
   }
+}
+
+pub action todays_run() {
+  skip if running
+
+  if await open_run(:todays, "Start today's run") { game.drop_link() }
 }
 
 pub fn next_in_run() {
@@ -156,7 +162,7 @@ action follow_run_link(number: RunNumber) {
   skip if running
 
   if runs.book.kept is not none { show_run() }
-  _ = await open_run(number, "Start run {number}")
+  _ = await open_run(:numbered(number), "Start run {number}")
 
   // Otherwise a reload would put this run in the place of a later one.
   game.drop_link()
@@ -164,8 +170,8 @@ action follow_run_link(number: RunNumber) {
 
 // A yes is only for the run that it named. If another tab has started one since, this asks again.
 // Returns whether the run was opened.
-fn open_run(number: RunNumber, yes: Str) -> Bool {
-  var saving = runs.open(number, none)
+fn open_run(choice: Choice, yes: Str) -> Bool {
+  var saving = runs.open(choice, none)
   while saving is :refused {
     at_stake = runs.book.at_stake() else panic("only a run that's under way is in the way")
     is_sure = await dialog.confirm(
@@ -175,7 +181,7 @@ fn open_run(number: RunNumber, yes: Str) -> Bool {
       decline: "Keep my run",
     )
     if not is_sure { return false }
-    saving = runs.open(number, at_stake)
+    saving = runs.open(choice, at_stake)
   }
 
   if saving is :saved { show_run() }

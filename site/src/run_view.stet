@@ -4,12 +4,15 @@ import ./finale
 import ./ledger { Ledger, reward }
 import ./moves
 import ./runs
+import ./today
 import ./wording { route_words }
 
 pub view Purse(ledger: Ledger) {
   <section class="purse" aria-label="Your run">
     <p>
-      <b>"Run {ledger.number}"</b>
+      <b>
+        if ledger.number == today.number { "Today's run" } else { "Run" } " {ledger.number}"
+      </b>
       if ledger.is_practice {
         <small class="practice">"Practice: sets no best"</small>
       } else {
@@ -22,6 +25,12 @@ pub view Purse(ledger: Ledger) {
       <div><dt>"Best"</dt><dd>"{runs.book.best}"</dd></div>
     </dl>
   </section>
+}
+
+pub view TodayButton() {
+  <button class="today" on.click={moves.todays_run()}>
+    <Icon name={icons.calendar_days}/>"Today's run"
+  </button>
 }
 
 pub view RunActions() {

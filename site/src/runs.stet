@@ -2,6 +2,7 @@
 import json
 import storage
 import widgets/toasts
+import ./calendar { run_for }
 import ./ledger { Ledger }
 import ./moves
 import ./puzzle { RunNumber }
@@ -39,10 +40,21 @@ pub fn choose(shows_run: Bool) {
 
 pub type Saving = saved | refused | failed
 
+// Today's run has no number until it's opened, since a yes may be given after midnight.
+pub type Choice = numbered(RunNumber) | todays
+
 // It's refused if another run is under way, and isn't the one that was given up.
-pub fn open(number: RunNumber, given_up: RunNumber?) -> Saving {
+pub fn open(choice: Choice, given_up: RunNumber?) -> Saving {
   date = today.date()
-  saving = change((edit latest) => latest.open(number, given_up, today: date))
+  saving = match (choice, date) {
+    (:numbered(number), _) => change((edit latest) => latest.open(number, given_up, today: date))
+    (:todays, some(day)) => change((edit latest) => latest.open(run_for(day), given_up, today: day))
+    (:todays, none) => {
+      toasts.show("This browser can't tell what day it is.", kind: :error)
+      Saving.failed
+    }
+  }
+
   @saved.read_again()
   saving
 }

@@ -1,0 +1,137 @@
+// The code counts tiles from 0, and the page from 1. Unless a test has a clock of its own, it
+// starts at 09:00 UTC on 1 March 2027.
+import clock { FakeClock }
+import test_tabs { css, open_blank_tab, wait }
+import time
+import ./playing { Player, pond }
+
+with test_tabs
+
+const button = "Today's run"
+
+// A clock that starts this long after 1 March begins in UTC.
+fn clock_at(time_of_day: Duration) -> FakeClock {
+  FakeClock { ms: (time.Date { year: 2027, month: 3, day: 1 }.start_of_day() + time_of_day).ms() }
+}
+
+fn two_minutes_to_midnight() -> FakeClock { clock_at(24h - 2m) }
+
+fn Player.title(self) -> Text { @tab.texts(css(".purse b")).join("") }
+
+fn Player.press_today(self) {
+  @tab.click(button)
+  wait(100ms)
+}
+
+fn Player.is_asked_for_yes(self) -> Bool { @tab.count(css("dialog")) > 0 }
+
+// A hidden tab draws no frames, which would make a long wait slow.
+fn Player.wait_hidden(self, time: Duration) {
+  @tab.hide()
+  wait(time)
+  @tab.show()
+}
+
+fn in_todays_run() -> Player {
+  player = Player.in_pool(open_blank_tab(), "/")
+  player.press_today()
+  player
+}
+
+test "the button starts today's run, and later shows it as it stands" {
+  tab = open_blank_tab()
+  tab.resize(390, 750)
+  player = Player.in_pool(tab, "/")
+  player.press_today()
+  expect player.title() == "Today's run 270301" and player.figures() == "12 0 0"
+  player.ask(0)
+  expect player.clues() == ["3 Warm at tile 1 paid 56 left"]
+
+  tab.click("Leave the run")
+  player.press_today()
+  expect player.clues() == ["3 Warm at tile 1 paid 56 left"] and player.figures() == "11 0 0"
+  player.ask(59)
+  expect player.headline() == "Caught in 2 questions" and player.figures() == "13 1 1"
+}
+
+fn expect_run_in(zone: Str, number: Int, fish: Int, language: Str = "en-US") {
+  tab = open_blank_tab(browser: "{zone} {number}")
+  tab.set_time_zone(zone)
+  tab.set_language(language)
+  player = Player.in_pool(tab, "/")
+  player.press_today()
+  expect player.title() == "Today's run {number}"
+  player.ask(fish)
+  expect player.news() == "It was under tile {fish + 1}."
+}
+
+test "the run goes by the player's own calendar" {
+  expect_run_in("Pacific/Honolulu", 270228, 30)
+  expect_run_in("Pacific/Auckland", 270301, 59)
+}
+
+test "Auckland's next run comes at its own midnight" with Clock = clock_at(11h + 30m) {
+  expect_run_in("Pacific/Auckland", 270302, 22)
+}
+
+test "a language with other years or digits gets the same run" {
+  expect_run_in("Asia/Bangkok", 270301, 59, language: each("th-TH", "fa-IR", "ar-SA"))
+}
+
+test "the button reads the date as it's pressed" with Clock = two_minutes_to_midnight() {
+  player = Player.in_pool(open_blank_tab(), "/")
+  wait(2m)
+  player.press_today()
+  expect player.title() == "Today's run 270302"
+}
+
+test "the button needs a yes to replace a run that's under way, and reads the date again after it"
+    with Clock = two_minutes_to_midnight() {
+  player = Player.in_run(7)
+  player.ask(0)
+  before = player.tab.stored(:local, "runs")
+  player.tab.click("Leave the run")
+  player.press_today()
+  player.tab.click("Keep my run")
+  expect player.title() == "" and player.tab.stored(:local, "runs") == before
+
+  player.press_today()
+  expect player.tab.is_visible("Give up run 7?")
+  wait(2m)
+  player.tab.click("Start today's run")
+  expect player.title() == "Today's run 270302" and player.figures() == "12 0 0"
+}
+
+test "today's run is practice once it has been tried" {
+  player = in_todays_run()
+  player.ask(0)
+  player.tab.click("New run")
+  player.tab.click("Start a new run")
+  player.tab.click("Leave the run")
+  player.press_today()
+  expect player.run_name() == "Today's run 270301 Practice: sets no best"
+  player.ask(59)
+  expect player.figures() == "14 1 0"
+}
+
+test "midnight changes a run's name within a minute, and nothing else"
+    with Clock = two_minutes_to_midnight() {
+  player = in_todays_run()
+  if each(false, true) { player.ask(0) }
+  player.tab.resize(320, 640)
+  water = player.tab.bounding_box(pond())
+  (saved, clues) = (player.tab.stored(:local, "runs"), player.clues())
+  wait(110s)
+  expect player.title() == "Today's run 270301"
+  wait(65s)
+  expect player.title() == "Run 270301" and not player.is_asked_for_yes()
+  expect player.tab.stored(:local, "runs") == saved and player.clues() == clues
+  expect player.tab.bounding_box(pond()) == water
+}
+
+test "a reload stays in today's run, though the tab began with a fish's link" {
+  player = Player.linked(:lake, 7)
+  player.press_today()
+  player.tab.reload()
+  expect player.title() == "Today's run 270301"
+}
