@@ -67,6 +67,7 @@ pub view RunEnd(ledger: Ledger) {
     <h3>"You caught {ledger.caught()} fish. Your best is {runs.book.best}."</h3>
     <p class="route">{route_words(finale.route)}</p>
     <button class="primary" on.click={moves.new_run()}><Icon name={icons.fish}/>"New run"</button>
+    if ledger.number != today.number { <TodayButton/> }
   </section>
   <div class="actions">
     <button on.click={finale.swim_again()}><Icon name={icons.route}/>"Swim it again"</button>

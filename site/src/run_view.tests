@@ -65,7 +65,7 @@ test "an ended run can be shared, stays ended at its link, and is replaced witho
 // Otherwise the second click of two could spend a question, or sweep away the end of a run.
 test "no button that moves a run on is ever where the Ask button was" {
   (width, height) = each((1280, 800), (320, 640))
-  (tile, button) = each((11, "New run"), (59, "Next fish"))
+  (tile, button) = each((11, "New run"), (11, "Today's run"), (59, "Next fish"))
   player = down_to_one()
   player.tab.resize(width, height)
   wait(100ms)

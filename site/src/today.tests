@@ -38,6 +38,19 @@ fn in_todays_run() -> Player {
   player
 }
 
+// Asks the first twelve tiles, which empties the purse of 270301.
+fn Player.lose(self) {
+  @tab.set_reduced_motion(true)
+  for tile in 0..12 { @ask(tile) }
+  expect @has_lost()
+}
+
+fn Player.has_lost(self) -> Bool {
+  @headline() == "The fish got away" and @clues().size == 12 and @figures() == "0 0 0"
+}
+
+fn Player.card_offers(self) -> List<Text> { @tab.texts(css(".catch button")) }
+
 test "the button starts today's run, and later shows it as it stands" {
   tab = open_blank_tab()
   tab.resize(390, 750)
@@ -134,4 +147,19 @@ test "a reload stays in today's run, though the tab began with a fish's link" {
   player.press_today()
   player.tab.reload()
   expect player.title() == "Today's run 270301"
+}
+
+test "yesterday's link shows its ended run, whose card now offers today's"
+    with Clock = two_minutes_to_midnight() {
+  set_time_limit(120s)
+  player = in_todays_run()
+  player.lose()
+  expect player.card_offers() == ["New run"]
+  player.wait_hidden(3m)
+  expect player.card_offers() == ["New run", button]
+
+  player.tab.visit("/?run=270301")
+  expect player.has_lost() and player.title() == "Run 270301"
+  player.press_today()
+  expect player.title() == "Today's run 270302" and player.figures() == "12 0 0"
 }
