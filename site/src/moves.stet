@@ -72,7 +72,9 @@ fn follow_link() {
   }
 }
 
-task arrive { follow_link() }
+task arrive {
+  if game.link() is :absent { renew_run() } else { follow_link() }
+}
 
 // Starts again from the save, as a reload would.
 pub fn catch_up() {
@@ -137,6 +139,14 @@ pub fn back_to_run() {
 
   // Otherwise a reload would follow the fish's link, and leave the run again.
   if game.link() is :good(_) { game.drop_link() }
+  renew_run()
+}
+
+// If this tab shows an earlier day's run, today's takes its place.
+action renew_run() {
+  skip if running
+
+  if runs.shown is not none { _ = await open_run(:renewal, "Start today's run") }
 }
 
 pub action new_run() {

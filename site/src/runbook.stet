@@ -20,7 +20,7 @@ pub type Runbook {
   }
   claim every method { @best >= old @best and @tried.starts_with(old @tried) }
   // Until another run is started, this one only goes forward.
-  claim every method except [open] {
+  claim every method except [open, renew] {
     if old @kept is some(before) { @kept is some(now) and now.follows(before) }
   }
 
@@ -61,6 +61,16 @@ pub fn Runbook.open(
   is_todays = today.map(run_for) == number
   @kept = Ledger(number, @tried.has(number), day: if is_todays { today } else { none })
   true
+}
+
+// Starts today's run if the kept one is an earlier day's. Returns false, and changes nothing, if
+// that one is under way and isn't the one that was given up.
+pub fn Runbook.renew(edit self, given_up: RunNumber?, today: Date) -> Bool {
+  if @kept?.day is some(day) and day < today {
+    @open(run_for(today), given_up, today: today)
+  } else {
+    true
+  }
 }
 
 // Keeps a move that was made from `seen`. Returns false, and changes nothing, if that's no longer

@@ -73,3 +73,16 @@ test "a run that was saved before there were days' runs is ordinary" {
   book = json.decode<Runbook>(`{"kept":` + kept + `,"best":4,"tried":[270301]}`)
   expect book.ledger().day is none and book.ledger().purse() == 11 and book.best == 4
 }
+
+test "only an earlier day's run gives way to today's" {
+  (start, today) = (each(1, 2, 3), each(1, 2, 3, 8))
+  var book = Runbook()
+  expect book.open(270302, none, today: march(start)) and book.renew(none, march(today))
+  expect book.ledger().number == if start == 2 and today > 2 { 270300 + today } else { 270302 }
+}
+
+test "a day's run gives way in a new century too, though the number falls" {
+  var book = Runbook()
+  expect book.open(991231, none, today: Date { year: 2099, month: 12, day: 31 })
+  expect book.renew(none, Date { year: 2100, month: 1, day: 1 }) and book.ledger().number == 101
+}

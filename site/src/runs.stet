@@ -40,8 +40,9 @@ pub fn choose(shows_run: Bool) {
 
 pub type Saving = saved | refused | failed
 
-// Today's run has no number until it's opened, since a yes may be given after midnight.
-pub type Choice = numbered(RunNumber) | todays
+// Today's run has no number until it's opened, since a yes may be given after midnight. A renewal
+// only opens it in place of an earlier day's.
+pub type Choice = numbered(RunNumber) | todays | renewal
 
 // It's refused if another run is under way, and isn't the one that was given up.
 pub fn open(choice: Choice, given_up: RunNumber?) -> Saving {
@@ -53,6 +54,8 @@ pub fn open(choice: Choice, given_up: RunNumber?) -> Saving {
       toasts.show("This browser can't tell what day it is.", kind: :error)
       Saving.failed
     }
+    (:renewal, some(day)) => change((edit latest) => latest.renew(given_up, day))
+    (:renewal, none) => Saving.saved
   }
 
   @saved.read_again()

@@ -1,9 +1,11 @@
 // The code counts tiles from 0, and the page from 1. Unless a test has a clock of its own, it
 // starts at 09:00 UTC on 1 March 2027.
 import clock { FakeClock }
+import json
 import test_tabs { css, open_blank_tab, wait }
 import time
 import ./playing { Player, pond }
+import ./runbook { Runbook }
 
 with test_tabs
 
@@ -47,6 +49,11 @@ fn Player.lose(self) {
 
 fn Player.has_lost(self) -> Bool {
   @headline() == "The fish got away" and @clues().size == 12 and @figures() == "0 0 0"
+}
+
+fn Player.reload(self) {
+  @tab.reload()
+  wait(100ms)
 }
 
 fn Player.card_offers(self) -> List<Text> { @tab.texts(css(".catch button")) }
@@ -162,4 +169,148 @@ test "yesterday's link shows its ended run, whose card now offers today's"
   expect player.has_lost() and player.title() == "Run 270301"
   player.press_today()
   expect player.title() == "Today's run 270302" and player.figures() == "12 0 0"
+}
+
+test "a reload keeps today's ended run, and starts the next day's in its place"
+    with Clock = two_minutes_to_midnight() {
+  set_time_limit(120s)
+  player = in_todays_run()
+  player.lose()
+  player.reload()
+  expect player.has_lost() and player.title() == "Today's run 270301"
+
+  player.wait_hidden(3m)
+  player.reload()
+  expect player.run_name() == "Today's run 270302 Fish 1, in the pool"
+  expect player.clues().is_empty() and player.figures() == "12 0 0"
+  player.ask(22)
+  expect player.figures() == "14 1 1"
+}
+
+test "a run that has no question gives way at a reload, but not at its own link or a broken one"
+    with Clock = two_minutes_to_midnight() {
+  player = in_todays_run()
+  wait(3m)
+  expect player.title() == "Run 270301"
+  if each(false, true) {
+    for link in ["/?run=270301.", "/?run=270301"] {
+      player.tab.visit(link)
+      wait(100ms)
+      expect player.title() == "Run 270301"
+    }
+  }
+
+  player.reload()
+  expect player.title() == "Today's run 270302"
+
+  // That's a day's run in its turn.
+  expect player.tab.stored(:local, "runs")?.contains(`"day":"2027-03-02"`) == true
+}
+
+test "going back to the run a week later starts that day's, in every tab"
+    with Clock = two_minutes_to_midnight() {
+  set_time_limit(5m)
+  (first, second) = (Player.in_run(270301), Player.in_run(270301))
+  expect [first, second].all(player => player.title() == "Today's run 270301")
+  first.tab.click("Leave the run")
+  wait(6 * 24h + 3m)
+  expect second.title() == "Run 270301"
+  first.tab.click("Back to the run")
+  expect [first, second].all(player => player.title() == "Today's run 270308")
+  first.ask(14)
+  expect second.news() == "It was under tile 15."
+}
+
+test "an earlier day's run that's under way only gives way after a yes"
+    with Clock = two_minutes_to_midnight() {
+  is_reload = each(true, false)
+  player = in_todays_run()
+  player.ask(0)
+  wait(3m)
+  for answer in ["Keep my run", "Start today's run"] {
+    if is_reload {
+      player.reload()
+    } else {
+      player.tab.click("Leave the run")
+      player.tab.click("Back to the run")
+    }
+
+    expect player.tab.is_visible("Give up run 270301?")
+    expect player.title() == "Run 270301" and player.figures() == "11 0 0"
+    player.tab.click(answer)
+  }
+
+  expect player.title() == "Today's run 270302" and player.figures() == "12 0 0"
+}
+
+test "a run that's started after its day is ordinary" with Clock = clock_at(48h - 2m) {
+  set_time_limit(120s)
+  player = Player.in_run(270301)
+  expect player.title() == "Run 270301"
+  player.reload()
+  expect player.title() == "Run 270301"
+  player.lose()
+  player.wait_hidden(3m)
+  player.reload()
+  expect player.has_lost() and player.title() == "Run 270301"
+}
+
+test "a run that's started before its day is called today's on that day, and stays ordinary"
+    with Clock = two_minutes_to_midnight() {
+  set_time_limit(120s)
+  player = Player.in_run(270302)
+  expect player.title() == "Run 270302"
+  wait(3m)
+  expect player.title() == "Today's run 270302"
+  player.tab.click("Leave the run")
+  player.press_today()
+  wait(24h)
+  player.reload()
+  expect player.title() == "Run 270302" and not player.is_asked_for_yes()
+}
+
+test "a tab that shows its own hunt keeps it overnight, and leaves the run alone"
+    with Clock = two_minutes_to_midnight() {
+  player = Player.linked(:lake, 7)
+  player.click(0)
+  player.press_today()
+  player.tab.click("Leave the run")
+  before = player.tab.stored(:local, "runs")
+  wait(3m)
+  player.reload()
+  expect player.clues() == ["6 Cool at tile 1 1,008 left"]
+  expect player.headline() == "1,008 tiles could hide it"
+  expect player.title() == "" and player.tab.stored(:local, "runs") == before
+}
+
+test "a tab that has fallen behind doesn't put today's run in place of an ordinary one"
+    with Clock = two_minutes_to_midnight() {
+  player = in_todays_run()
+  player.tab.click("Leave the run")
+  wait(3m)
+  var book = Runbook()
+  expect book.open(7, none)
+  player.tab.store(:local, "runs", json.encode(book), is_heard: false)
+  player.tab.click("Back to the run")
+  expect player.title() == "Run 7"
+}
+
+test "a yes for yesterday's run doesn't replace one that another tab has started since"
+    with Clock = two_minutes_to_midnight() {
+  first = in_todays_run()
+  first.ask(0)
+  wait(3m)
+  first.reload()
+  Player.in_run(7).tab.click("Start run 7")
+  first.tab.click("Start today's run")
+  expect first.title() == "Run 7"
+}
+
+test "yesterday's run stays if today's can't be saved" with Clock = two_minutes_to_midnight() {
+  player = in_todays_run()
+  wait(3m)
+  player.tab.set_storage_full(true)
+  player.reload()
+  expect player.tab.is_visible("This browser wouldn't save the run, so nothing has changed.")
+  expect player.title() == "Run 270301"
 }
