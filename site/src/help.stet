@@ -39,6 +39,12 @@ pub view Help(on.close) {
       "caught in one. Starting a run in which you've already asked a question is practice, and sets "
       "no best."
     </p>
+    <h3>"Today's run"</h3>
+    <p>
+      "Its number is the date on your calendar, so everyone who plays that day hunts the same fish. "
+      "On a later day, a reload or going back to the run starts that day's in its place. If you're "
+      "partway through the old one, you're asked first."
+    </p>
     <h3>"Keys"</h3>
     <shortcuts.Sheet commands={keys.commands}/>
     <button class="primary" on.click={on.close()}>"Back to the pond"</button>
