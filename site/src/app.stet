@@ -27,6 +27,7 @@ import ./run { Run }
 import ./run_view { Purse, RunActions, RunCatch, RunEnd, TodayButton }
 import ./runbook { Runbook }
 import ./runs
+import ./today
 import ./wording { score_words }
 
 const config = site.Config { base: "./" }
@@ -52,6 +53,12 @@ claim before Round.begin(_, _) {
 // A run that's under way is only replaced if it's named as given up, and that takes a yes.
 claim never uses Runbook.open except [runs.open]
 claim before runs.open(_, given_up) { given_up is none or dialog.confirm returned true }
+
+// Whether a run is a day's goes by the clock, and not by a date that the page has remembered.
+claim before Runbook.open(_, _, _, day) { today.date returned day }
+
+// Midnight starts no run. That takes the page's opening, a link or one of a run's buttons.
+claim never uses runs.open except [moves.arrive, moves.follow_link, RunActions, RunEnd, TodayButton]
 
 // Nothing else changes the kept run but a move forward from how it stands.
 claim never uses runs.change except [runs.open, runs.record]

@@ -66,6 +66,22 @@ pub fn Runbook.open(
 // Starts today's run if the kept one is an earlier day's. Returns false, and changes nothing, if
 // that one is under way and isn't the one that was given up.
 pub fn Runbook.renew(edit self, given_up: RunNumber?, today: Date) -> Bool {
+  spec is_earlier = (old @kept)?.day is some(began) and began.day_number() < today.day_number()
+  spec is_in_the_way = (old self).at_stake() is some(number) and given_up != number
+  claim if not is_earlier { result and identical(self, old self) }
+  claim if is_earlier and not is_in_the_way { result and @kept?.number == run_for(today) }
+  claim if @kept != old @kept {
+    @kept == Ledger(run_for(today), (old @tried).has(run_for(today)), day: today)
+  }
+
+  // The date alone never costs anyone an ordinary run, a run that they're playing, or their best.
+  claim if old @kept is some(ledger) and ledger.day is none { identical(self, old self) }
+  claim if old @kept is some(ledger) and ledger.has_question() and ledger.purse() > 0 {
+    given_up == ledger.number or identical(self, old self)
+  }
+
+  claim @best == old @best
+
   if @kept?.day is some(day) and day < today {
     @open(run_for(today), given_up, today: today)
   } else {
