@@ -60,3 +60,50 @@ README.md no longer calls them ruled out by proof.
 - Choosing a pond while a run is shown looks at the run's hunt, and not the tab's own, to decide
   whether to ask. **All 228 tests pass too.** Open `?pond=lake&fish=7`, ask tile 1, press "Today's
   run" and then "Marsh": the copy loses the lake's clue with no yes, where the program rightly asks.
+
+## 9 January 2027, a second look, at 3ccada1
+
+I played the built site in Chromium, looking where the first review didn't, and found one small bug.
+The first review's bug hasn't been fixed. I found nothing wrong with these:
+
+- **The answers.** Through 2,252 random moves in pairs of tabs, with drags, reloads and resizes, I
+  compared the page with a model of the four ponds that I wrote apart from it. The counts of lit
+  tiles, the bars, the mark, the prices and the routes' lengths all agreed.
+- **The largest input.** A save of 1,624 clues in the lake reloads in under a second. I also tried
+  64-bit fish numbers, windows from 1 to 3840 pixels wide, and a processor six times slower.
+- **The date.** The button follows the browser's calendar either side of midnight in all 418 zones.
+- **The real worker,** under the release's content policy, and when its file can't be fetched.
+- **Slips of the hand.** A double tap on "New run" doesn't answer the dialog, even on a phone on its
+  side, where the yes opens under the finger. Nor does a held Enter. I also tried triple taps, A
+  with a modifier, drags that end off the pond, and double taps as the page shortens and scrolls.
+
+### Bug: the pond stays blank after the browser resets its graphics, and a tap on it is charged
+
+**Input.** In a window of 390 by 750, by touch, open `?run=7`, tap tile 1, and let the ripple fade.
+Have the browser lose its graphics, as it does when a driver resets or its GPU process is ended. I
+sent DevTools' `Browser.crashGpuProcess` to a Chromium that was started with
+`--use-angle=swiftshader --enable-unsafe-swiftshader --ignore-gpu-blocklist
+--enable-gpu-rasterization`. Both canvases got `contextlost` and then `contextrestored`. Then tap
+the disk 83 pixels to the right of its middle.
+
+**The right answer.** The pond is shown again once the browser gives the canvas back, with its clue
+and its 56 lit tiles, since SPEC.md has the highlighted tiles be precisely those that agree with the
+answers. A tile that can't be seen isn't asked: README.md spares even one that's only too small.
+
+**What it did.** The pond was an empty black disk, with no message, and still was 70 seconds later.
+The tap asked the unseen tile 2, and the purse went from 11 to 10. That brought the picture back, as
+does a drag. At 1280 by 800 it goes blank too, until the mouse moves to another tile.
+
+### For the owner to decide
+
+I saw each of these, and don't count them as bugs.
+
+- **A crash takes back moves, as README.md warns, and the best goes with them.** I caught the first
+  fish of run 7 and killed the browser 22 seconds later. It came back with no clue, no catch and a
+  best of 0, and wasn't practice, though I'd seen the fish. After 72 seconds, nothing was lost.
+- **A finger that rests on a tile asks it as it lifts.** Holding tile 1 for 2.5 seconds cost a
+  question, though someone on a phone might do that to see its price. So did a pinch with one finger
+  still on the tile and the other moving on the panel.
+- **The letter keys do nothing on a Russian or Greek layout.** I tried the keys in the places of A
+  and H. Those two have buttons, but N and C have none.
+- **With forced colors, as in Windows' high contrast, the chart has no bars.** Its numbers remain.
