@@ -2,7 +2,7 @@
 import json
 import test_tabs { BrowserTab, TestColor, css, open_blank_tab, open_tab, wait }
 import ./geometry/camera { Camera }
-import ./geometry/dial { Dial }
+import ./geometry/dial { Dial, Tool }
 import ./geometry/plane { Point }
 import ./geometry/tiling { Tiling }
 import ./geometry/waters { Water }
@@ -257,3 +257,37 @@ pub fn Player.next_fish(edit self, water: Water) {
   @tiling = water.tiling()
   @camera = Camera()
 }
+
+// The mouse has a desktop's window, and a finger has a phone's.
+pub fn Player.using(tool: Tool, address: Str) -> Player {
+  tab = open_blank_tab()
+  if tool == :finger {
+    tab.add_touch_screen()
+    tab.resize(390, 750)
+  }
+
+  Player.in_pool(tab, address)
+}
+
+// A spot is in pixels from the window's corner.
+pub fn Player.middle_of(self, target: Str) -> Point {
+  box = @tab.bounding_box(target)
+  Point { x: box.x + box.width / 2.0, y: box.y + box.height / 2.0 }
+}
+
+// Clicks or taps whatever is at a spot.
+pub fn Player.press(self, tool: Tool, spot: Point) {
+  top = css(if @tab.count(css("dialog")) > 0 { "dialog" } else { "html" })
+  box = @tab.bounding_box(top)
+  if tool == :finger {
+    @tab.finger_down(top, spot.x - box.x, spot.y - box.y)
+    @tab.finger_up()
+  } else {
+    @tab.point_at(top, spot.x - box.x, spot.y - box.y)
+    @tab.pointer_down()
+    @tab.pointer_up()
+  }
+}
+
+// The title of the dialog that's open, if one is.
+pub fn Player.dialog(self) -> Text { @tab.texts(css("dialog h2")).join("") }

@@ -1,0 +1,94 @@
+// Presses that aren't questions. The code counts tiles from 0, and the page from 1.
+import test_tabs { wait }
+import ./geometry/dial { Tool }
+import ./geometry/plane { Point }
+import ./playing { Player, pond }
+
+with test_tabs
+
+fn Player.press_twice(self, tool: Tool, spot: Point) {
+  @press(tool, spot)
+  wait(200ms)
+  @press(tool, spot)
+  wait(50ms)
+}
+
+test "a double click on Keep my run doesn't spend the last question, and a later click does" {
+  set_time_limit(120s)
+  player = Player.in_run(7)
+  for tile in 0..12 {
+    if tile != 1 { player.ask(tile) }
+  }
+
+  expect player.figures() == "1 0 0" and player.headline() == "5 tiles could hide it"
+  player.tab.click("New run")
+  spot = player.middle_of("Keep my run")
+  player.press_twice(:mouse, spot)
+  expect player.dialog() == "" and player.figures() == "1 0 0" and player.clues().size == 11
+  expect player.headline() == "5 tiles could hide it"
+
+  wait(1s)
+  player.press(:mouse, spot)
+  expect player.clues()[11].contains(" at tile 2 ") and player.headline() == "The fish got away"
+}
+
+test "a double tap on Keep my run asks nothing" {
+  player = Player.using(:finger, "/?run=7")
+  player.tab.tap(pond())
+  player.tab.visit("/?run=8")
+  player.press_twice(:finger, player.middle_of("Keep my run"))
+  expect player.run_name().starts_with("Run 7 ") and player.figures() == "11 0 0"
+  expect player.clues() == ["3 Warm at tile 1 paid 56 left"] and player.dialog() == ""
+}
+
+test "a double click on a yes asks nothing in the run that it starts" {
+  player = Player.in_run(7)
+  player.tab.resize(1920, 1080)
+  player.tab.click(pond())
+  player.tab.visit("/?run=8")
+  player.press_twice(:mouse, player.middle_of("Start run 8"))
+  expect player.run_name().starts_with("Run 8 ") and player.figures() == "12 0 0"
+  expect player.clues().is_empty()
+}
+
+test "a double click beside the help only closes it" {
+  player = Player.in_run(7)
+  player.tab.click("How to play")
+  expect player.dialog() == "How to play"
+  player.press_twice(:mouse, player.middle_of(pond()) - Point { x: 200.0 })
+  expect player.dialog() == "" and player.clues().is_empty() and player.figures() == "12 0 0"
+}
+
+test "a double click on Back to the pond only closes the help" {
+  player = Player.in_run(7)
+  player.tab.resize(1920, 1080)
+  player.tab.click("How to play")
+  player.tab.hover("Back to the pond")
+  player.press_twice(:mouse, player.middle_of("Back to the pond"))
+  expect player.dialog() == "" and player.clues().is_empty() and player.figures() == "12 0 0"
+}
+
+test "a double click on Keep looking asks nothing in a single hunt" {
+  player = Player.linked(:pool, 7)
+  player.click(0)
+  player.tab.visit("/?pond=pond&fish=7")
+  player.press_twice(:mouse, player.middle_of("Keep looking"))
+  expect player.clues() == ["3 Warm at tile 1 56 left"] and player.dialog() == ""
+}
+
+test "a triple tap on a yes doesn't answer the question that follows it" {
+  player = Player.using(:finger, "/?run=7")
+  player.tab.tap(pond())
+  player.tab.visit("/?run=8")
+  other = Player.in_run(9)
+  other.tab.click("Start run 9")
+  other.click(0)
+  spot = player.middle_of("Start run 8")
+  for _ in 0..3 {
+    player.press(:finger, spot)
+    wait(400ms)
+  }
+
+  expect player.dialog() == "Give up run 9?"
+  expect other.run_name().starts_with("Run 9 ") and other.clues().size == 1
+}
