@@ -1,5 +1,6 @@
 // Presses that aren't questions. The code counts tiles from 0, and the page from 1.
-import test_tabs { wait }
+import random
+import test_tabs { css, wait }
 import ./geometry/dial { Tool }
 import ./geometry/plane { Point }
 import ./playing { Player, pond }
@@ -91,4 +92,78 @@ test "a triple tap on a yes doesn't answer the question that follows it" {
 
   expect player.dialog() == "Give up run 9?"
   expect other.run_name().starts_with("Run 9 ") and other.clues().size == 1
+}
+
+// What a stray press could change, including the focus and the view.
+fn Player.state(self) -> List<Text?> {
+  [
+    @dialog(),
+    @tab.stored(:local, "runs"),
+    @tab.stored(:local, "muted"),
+    @tab.stored(:tab, "hunt"),
+    @tab.stored(:tab, "shows_run"),
+    @tab.name_of(pond()),
+    @tab.texts(css("button:focus")).join(""),
+  ]
+}
+
+// The first press opens or closes a dialog. A hand drifts a little between presses.
+fn Player.expect_one_press_to_count(self, tool: Tool, spot: Point, gaps: [Duration]) {
+  before = @dialog()
+  @press(tool, spot)
+  expect @dialog() != before
+  after_one = @state()
+  for at, gap in gaps {
+    wait(gap)
+    @press(tool, spot + plane.polar(4.0, F64(at)))
+    expect (spot, @state()) == (spot, after_one)
+  }
+
+  wait(1s)
+  expect (spot, @state()) == (spot, after_one)
+}
+
+// The run and the tab's own hunt both have a clue to lose, and the run is shown.
+fn with_much_at_stake(tool: Tool) -> Player {
+  player = Player.using(tool, "/?pond=pool&fish=7")
+  player.tab.set_reduced_motion(true)
+  player.tab.press("a")
+  player.tab.visit("/?run=7")
+  player.tab.press("a")
+  wait(100ms)
+  player
+}
+
+test "each dialog opens and closes by three slow presses just as it does by one" {
+  set_time_limit(240s)
+  tool = each(Tool.all)
+  (opener, closer) = each(
+    ("How to play", "Back to the pond"),
+    ("New run", "Keep my run"),
+    ("New run", "Start a new run"),
+    ("Marsh", "Keep looking"),
+    ("Marsh", "Hide a new fish"),
+  )
+  player = with_much_at_stake(tool)
+  for button in [opener, closer] {
+    player.tab.hover(button)
+    player.expect_one_press_to_count(tool, player.middle_of(button), [400ms, 400ms])
+  }
+}
+
+test "presses beside the help only close it, whichever button or tile is behind them" {
+  set_time_limit(240s)
+  tool = each(Tool.all)
+  player = with_much_at_stake(tool)
+  player.tab.resize(1920, 1080)
+  wait(100ms)
+  buttons = player.tab.bounding_boxes(css("button"))
+  var spots = buttons.map(box => Point { x: box.x + box.width - 10.0, y: box.y + box.height / 2.0 })
+  spots.extend([250.0, 350.0, 450.0, 600.0].map(x => Point { x, y: 500.0 }))
+  var generator = random.new(1)
+  for spot in spots {
+    player.tab.press_in("How to play", "enter")
+    gaps = List.filled_by(2, _ => Duration.from_ms(generator.between(0, 400)))
+    player.expect_one_press_to_count(tool, spot, gaps)
+  }
 }
