@@ -7,6 +7,7 @@ import widgets/tooltips
 import ./aim
 import ./broken_link { BrokenLink }
 import ./catch_view { CatchView }
+import ./double_press
 import ./forecast_view { Forecast }
 import ./game
 import ./geometry/camera { Camera }
@@ -79,7 +80,7 @@ claim before pond_view.ask_by_key(key) { not key.repeat }
 claim before Camera.glide_to(_, _) { aim.point(:nothing) returned _ }
 
 view Page() {
-  <main class="game dark" on.keydown={keys.press(event)}>
+  <main class="game dark" on.mount={double_press.watch()} on.keydown={keys.press(event)}>
     <div class="top">
       <Masthead/>
       if game.link() is :broken { <BrokenLink/> }

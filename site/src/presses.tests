@@ -167,3 +167,13 @@ test "presses beside the help only close it, whichever button or tile is behind 
     player.expect_one_press_to_count(tool, spot, gaps)
   }
 }
+
+test "straight after a double click on a dialog, the keys work, and so does a click elsewhere" {
+  player = with_much_at_stake(:mouse)
+  player.tab.click("New run")
+  player.press_twice(:mouse, player.middle_of("Keep my run"))
+  player.tab.press_in("Sound", "enter")
+  expect player.tab.attribute("Sound", "aria-pressed") == "false"
+  player.click(4)
+  expect player.clues().size == 2 and player.clues()[1].contains(" at tile 5 ")
+}
