@@ -177,3 +177,31 @@ test "straight after a double click on a dialog, the keys work, and so does a cl
   player.click(4)
   expect player.clues().size == 2 and player.clues()[1].contains(" at tile 5 ")
 }
+
+fn Player.rest_finger_on(self, target: Str, finger: Int) {
+  box = @tab.bounding_box(target)
+  @tab.finger_down(target, box.width / 2.0, box.height / 2.0, finger: finger)
+}
+
+fn Player.slide_finger_down(self, target: Str, finger: Int) {
+  box = @tab.bounding_box(target)
+  @tab.finger_move(target, box.width / 2.0, box.height / 2.0 + 70.0, finger: finger)
+}
+
+test "a pinch with a finger on the panel asks nothing, and a slow press by itself still asks" {
+  set_time_limit(120s)
+  player = Player.using(:finger, "/?run=7")
+  targets = [pond(), css(".standing")]
+  for (first_down, first_up) in [(0, 0), (1, 0), (0, 1), (1, 1)] {
+    for at in [first_down, 1 - first_down] { player.rest_finger_on(targets[at], at + 1) }
+    player.slide_finger_down(targets[1], 2)
+    for at in [first_up, 1 - first_up] { player.tab.finger_up(finger: at + 1) }
+    wait(1s)
+    expect player.clues().is_empty() and player.figures() == "12 0 0"
+  }
+
+  player.rest_finger_on(pond(), 1)
+  wait(2500ms)
+  player.tab.finger_up()
+  expect player.clues() == ["3 Warm at tile 1 paid 56 left"] and player.figures() == "11 0 0"
+}
