@@ -3,7 +3,7 @@ import random
 import test_tabs { css, wait }
 import ./geometry/dial { Tool }
 import ./geometry/plane { Point }
-import ./playing { Player, pond }
+import ./playing { Player, in_pixels, pond }
 
 with test_tabs
 
@@ -204,4 +204,39 @@ test "a pinch with a finger on the panel asks nothing, and a slow press by itsel
   wait(2500ms)
   player.tab.finger_up()
   expect player.clues() == ["3 Warm at tile 1 paid 56 left"] and player.figures() == "11 0 0"
+}
+
+// Finger 1 touches one tile after another. Fingers 2 and 3 come and go elsewhere, and some of them
+// slide, after which the browser sends no more of their pointer events.
+test "a touch on the pond asks just when no other finger was on the page during it" {
+  set_time_limit(240s)
+  (seed, address) = each((1, "/?run=7"), (2, "/?pond=pool&fish=7"))
+  player = Player.using(:finger, address)
+  player.tab.set_reduced_motion(true)
+  player.tab.press("a")
+  places = [css("h1"), css(".standing"), css(".bars"), css(".forecast button:disabled")]
+  var generator = random.new(seed)
+  var down = Set<Int>(), is_alone = false, asked = 1, spared = 0
+  while asked < 4 or spared < 12 {
+    finger = generator.between(1, 3)
+    if down.has(finger) {
+      player.tab.finger_up(finger: finger)
+      down.swap_remove(finger)
+      if finger == 1 and is_alone { asked += 1 } else if finger == 1 { spared += 1 }
+    } else {
+      is_alone = down.is_empty()
+      down.add(finger)
+      if finger == 1 {
+        spot = in_pixels(player.tab, player.sees(asked))
+        player.tab.finger_down(pond(), spot.x, spot.y)
+      } else {
+        place = places[generator.below(places.size)]
+        player.rest_finger_on(place, finger)
+        if is_alone and generator.below(2) == 0 { player.slide_finger_down(place, finger) }
+      }
+    }
+
+    wait(Duration.from_ms(generator.below(500)))
+    expect player.clues().size == asked
+  }
 }
