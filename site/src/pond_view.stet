@@ -18,6 +18,14 @@ var flick = gestures.Flick.new()
 // A press on moving water isn't a question, since it may land on a tile that nobody meant.
 var was_moving = false
 
+// Whether the latest finger to land joined another, anywhere on the page.
+var is_pinch = false
+
+// Pointer events would miss a finger that's scrolling, since the browser cancels its pointer.
+fn watch_fingers() {
+  window.on_touchstart(event => @is_pinch = event.touches.size > 1, capture: true, passive: true)
+}
+
 fn press(event: PointerEvent) {
   if event.button != 0 { return }
   @pointers.press(event)
@@ -37,6 +45,8 @@ fn move(event: PointerEvent) {
 fn lift(event: PointerEvent) {
   if @pointers.count() == 0 { return }
   if @pointers.lift(event) {
+    if event.touch and @is_pinch { return }
+
     // The first of two taps may have moved the view already, if it doesn't glide.
     if not @taps.is_double(event) and not @was_moving { moves.tap(meaning_of(event)) }
   } else if @pointers.count() == 0 and @flick.speed(event.time_stamp) is some((x, y)) {
@@ -62,7 +72,7 @@ fn roll(event: PointerEvent) {
 fn ask_by_key(_event: KeyEvent) { moves.ask(aim.confirm()) }
 
 pub view PondView() {
-  <div class="basin">
+  <div class="basin" on.mount={watch_fingers()}>
     <canvas
       id="pond"
       class.aiming={aim.hovered is not none}

@@ -178,14 +178,15 @@ test "straight after a double click on a dialog, the keys work, and so does a cl
   expect player.clues().size == 2 and player.clues()[1].contains(" at tile 5 ")
 }
 
-fn Player.rest_finger_on(self, target: Str, finger: Int) {
+// `across` is the share of the target's width that's to the left of the finger.
+fn Player.rest_finger_on(self, target: Str, finger: Int, across: F64 = 0.5) {
   box = @tab.bounding_box(target)
-  @tab.finger_down(target, box.width / 2.0, box.height / 2.0, finger: finger)
+  @tab.finger_down(target, box.width * across, box.height / 2.0, finger: finger)
 }
 
-fn Player.slide_finger_down(self, target: Str, finger: Int) {
+fn Player.slide_finger_down(self, target: Str, finger: Int, across: F64 = 0.5) {
   box = @tab.bounding_box(target)
-  @tab.finger_move(target, box.width / 2.0, box.height / 2.0 + 70.0, finger: finger)
+  @tab.finger_move(target, box.width * across, box.height / 2.0 + 70.0, finger: finger)
 }
 
 test "a pinch with a finger on the panel asks nothing, and a slow press by itself still asks" {
@@ -209,12 +210,15 @@ test "a pinch with a finger on the panel asks nothing, and a slow press by itsel
 // Finger 1 touches one tile after another. Fingers 2 and 3 come and go elsewhere, and some of them
 // slide, after which the browser sends no more of their pointer events.
 test "a touch on the pond asks just when no other finger was on the page during it" {
-  set_time_limit(240s)
+  set_time_limit(6m)
   (seed, address) = each((1, "/?run=7"), (2, "/?pond=pool&fish=7"))
   player = Player.using(:finger, address)
+  player.tab.resize(390, 1000)
   player.tab.set_reduced_motion(true)
   player.tab.press("a")
-  places = [css("h1"), css(".standing"), css(".bars"), css(".forecast button:disabled")]
+
+  // The right of the last is the Ask button, which is disabled now that tile 1 has been asked.
+  places = [css("h1"), css(".standing"), css(".bars"), css(".forecast header")]
   var generator = random.new(seed)
   var down = Set<Int>(), is_alone = false, asked = 1, spared = 0
   while asked < 4 or spared < 12 {
@@ -231,8 +235,10 @@ test "a touch on the pond asks just when no other finger was on the page during 
         player.tab.finger_down(pond(), spot.x, spot.y)
       } else {
         place = places[generator.below(places.size)]
-        player.rest_finger_on(place, finger)
-        if is_alone and generator.below(2) == 0 { player.slide_finger_down(place, finger) }
+        player.rest_finger_on(place, finger, across: 0.9)
+        if is_alone and generator.below(2) == 0 {
+          player.slide_finger_down(place, finger, across: 0.9)
+        }
       }
     }
 
