@@ -1,4 +1,4 @@
-import test_tabs { wait }
+import test_tabs { css, wait }
 import ./playing { Player, in_pixels, point_at, pond }
 
 with test_tabs
@@ -77,4 +77,24 @@ test "a double tap on a small tile asks nothing, even for someone who prefers st
   player.tab.finger_down(pond(), small.x, small.y)
   player.tab.finger_up()
   expect player.clues().size == 1
+}
+
+// This leaves the canvases' pixels alone, so test/graphics_reset.mjs sees to the picture.
+fn tell_canvases(player: Player, event: Str) {
+  for canvas in [pond(), css("#surface")] { player.tab.fire_event(canvas, event) }
+}
+
+test "a tap asks nothing while the browser has taken the canvases away" {
+  player = Player.using(:finger, "/?run=7")
+  player.tab.tap(pond())
+  wait(3s)
+  spot = player.middle_of(pond()) + Point { x: 83.0 }
+  tell_canvases(player, "contextlost")
+  player.press(:finger, spot)
+  expect player.clues() == ["3 Warm at tile 1 paid 56 left"] and player.figures() == "11 0 0"
+
+  tell_canvases(player, "contextrestored")
+  wait(1s)
+  player.press(:finger, spot)
+  expect player.clues()[1] == "4 Mild at tile 2 paid 29 left" and player.figures() == "10 0 0"
 }

@@ -1,0 +1,143 @@
+#!/usr/bin/env node
+// Ends a real Chromium's GPU process under the built site. A page test can send the events that
+// follow, but can't blank a canvas.
+import assert from "node:assert/strict";
+import { spawn } from "node:child_process";
+import { once } from "node:events";
+import fs from "node:fs";
+import http from "node:http";
+import os from "node:os";
+import path from "node:path";
+import { setTimeout as sleep } from "node:timers/promises";
+
+const { SITE, PORT, CHROME_PATH = "chromium" } = process.env;
+const types = { ".html": "text/html", ".js": "text/javascript", ".css": "text/css" };
+
+http.createServer((request, response) => {
+  const name = new URL(request.url, "http://127.0.0.1").pathname.replace(/\/$/, "/index.html");
+  fs.readFile(path.join(SITE, name), (error, bytes) => {
+    response.writeHead(error ? 404 : 200, { "content-type": types[path.extname(name)] ?? "" });
+    response.end(bytes);
+  });
+}).listen(PORT, "127.0.0.1");
+
+// The sandbox won't start as root, and only this site is opened. The later flags put the canvases
+// on a GPU that's drawn in software, and let that be ended again and again.
+const profile = fs.mkdtempSync(path.join(os.tmpdir(), "graphics-reset-"));
+const chromium = spawn(CHROME_PATH, [
+  "--headless", "--no-sandbox", "--remote-debugging-pipe", `--user-data-dir=${profile}`,
+  "--use-angle=swiftshader", "--enable-unsafe-swiftshader", "--ignore-gpu-blocklist",
+  "--enable-gpu-rasterization", "--disable-gpu-process-crash-limit",
+], { stdio: ["ignore", "ignore", "ignore", "pipe", "pipe"] });
+
+// DevTools' messages are JSON, and each ends in a zero byte.
+let lastId = 0, unread = "";
+chromium.stdio[4].setEncoding("utf8").on("data", (text) => {
+  const messages = (unread + text).split("\0");
+  unread = messages.pop();
+  for (const message of messages.map((json) => JSON.parse(json))) {
+    chromium.emit(`reply ${message.id}`, message);
+  }
+});
+
+async function send(method, params = {}, sessionId) {
+  chromium.stdio[3].write(JSON.stringify({ id: ++lastId, method, params, sessionId }) + "\0");
+  const [reply] = await once(chromium, `reply ${lastId}`, { signal: AbortSignal.timeout(60_000) });
+  assert.equal(reply.error, undefined, method);
+  return reply.result;
+}
+
+// A phone, with nothing saved.
+async function openTab(query) {
+  const { browserContextId } = await send("Target.createBrowserContext");
+  const { targetId } = await send("Target.createTarget", { url: "about:blank", browserContextId });
+  const { sessionId } = await send("Target.attachToTarget", { targetId, flatten: true });
+  const tab = {
+    send: (method, params) => send(method, params, sessionId),
+    close: () => send("Target.disposeBrowserContext", { browserContextId }),
+    async run(code) {
+      const reply = await tab.send("Runtime.evaluate", { expression: `(${code})()`, returnByValue: true });
+      assert.equal(reply.exceptionDetails, undefined);
+      return reply.result.value;
+    },
+    async waitFor(condition) {
+      for (let tries = 0; !await tab.run(condition); tries++) {
+        assert(tries < 600, `${condition} never came true`);
+        await sleep(50);
+      }
+    },
+  };
+
+  await tab.send("Emulation.setDeviceMetricsOverride", {
+    width: 390, height: 750, deviceScaleFactor: 1, mobile: true,
+  });
+  await tab.send("Emulation.setTouchEmulationEnabled", { enabled: true });
+  await tab.send("Page.navigate", { url: `http://127.0.0.1:${PORT}/${query}` });
+  await tab.waitFor(() => document.querySelector("#pond")?.width > 300);
+  return tab;
+}
+
+// `right` is in pixels from the disk's middle.
+async function tap(tab, right) {
+  const box = await tab.run(() => document.querySelector("#pond").getBoundingClientRect().toJSON());
+  const touchPoints = [{ x: box.x + box.width / 2 + right, y: box.y + box.height / 2 }];
+  await tab.send("Input.dispatchTouchEvent", { type: "touchStart", touchPoints });
+  await tab.send("Input.dispatchTouchEvent", { type: "touchEnd", touchPoints: [] });
+}
+
+const standing = (tab) => tab.run(() =>
+  [...document.querySelectorAll(".standing h2, .standing p, .questions dd")]
+    .map((element) => element.textContent).join(" | "));
+
+// This reads the screen, since Chromium takes a canvas off the GPU once it has been read back.
+async function picture(tab) {
+  return (await tab.send("Page.captureScreenshot")).data;
+}
+
+// Waits for any ripple or glide to end.
+async function stillPicture(tab) {
+  for (let tries = 0, last; tries < 30; tries++) {
+    await sleep(1000);
+    const now = await picture(tab);
+    if (now === last) return now;
+    last = now;
+  }
+
+  assert.fail("the picture never came to rest");
+}
+
+async function expectPictureToReturn(tab, scene) {
+  const before = await stillPicture(tab);
+  await tab.run(() => {
+    window.lost = new Set(document.querySelectorAll("canvas"));
+    for (const canvas of lost) canvas.oncontextrestored = () => lost.delete(canvas);
+  });
+  await send("Browser.crashGpuProcess");
+  await tab.waitFor(() => lost.size === 0);
+  await sleep(1000);
+  assert(await picture(tab) === before, `the picture didn't come back, with ${scene}`);
+}
+
+async function main() {
+  const tab = await openTab("?run=7");
+  await tap(tab, 0);
+  await expectPictureToReturn(tab, "one clue in a run");
+  assert.equal(await standing(tab), "11 | 56 tiles could hide it | The fish is 3 steps from tile 1.");
+  await tap(tab, 83);
+  await tab.waitFor(() => document.querySelectorAll(".clue").length === 2);
+  assert.equal(await standing(tab), "10 | 29 tiles could hide it | Colder. The fish is 4 steps from tile 2.");
+  await tab.close();
+}
+
+try {
+  await main();
+} catch (error) {
+  console.error(error);
+  process.exitCode = 1;
+}
+
+const exit = once(chromium, "exit");
+chromium.kill();
+await exit;
+fs.rmSync(profile, { recursive: true, force: true, maxRetries: 10 });
+process.exit();
