@@ -48,7 +48,7 @@ async function send(method, params = {}, sessionId) {
 }
 
 // A phone, with nothing saved.
-async function openTab(query) {
+async function openTab(query, { isStill = false } = {}) {
   const { browserContextId } = await send("Target.createBrowserContext");
   const { targetId } = await send("Target.createTarget", { url: "about:blank", browserContextId });
   const { sessionId } = await send("Target.attachToTarget", { targetId, flatten: true });
@@ -72,6 +72,9 @@ async function openTab(query) {
     width: 390, height: 750, deviceScaleFactor: 1, mobile: true,
   });
   await tab.send("Emulation.setTouchEmulationEnabled", { enabled: true });
+  await tab.send("Emulation.setEmulatedMedia", {
+    features: [{ name: "prefers-reduced-motion", value: isStill ? "reduce" : "no-preference" }],
+  });
   await tab.send("Page.navigate", { url: `http://127.0.0.1:${PORT}/${query}` });
   await tab.waitFor(() => document.querySelector("#pond")?.width > 300);
   return tab;
@@ -83,6 +86,11 @@ async function tap(tab, right) {
   const touchPoints = [{ x: box.x + box.width / 2 + right, y: box.y + box.height / 2 }];
   await tab.send("Input.dispatchTouchEvent", { type: "touchStart", touchPoints });
   await tab.send("Input.dispatchTouchEvent", { type: "touchEnd", touchPoints: [] });
+}
+
+async function press(tab, key) {
+  for (const type of ["keyDown", "keyUp"]) await tab.send("Input.dispatchKeyEvent", { type, key });
+  await sleep(200);
 }
 
 const standing = (tab) => tab.run(() =>
@@ -118,7 +126,7 @@ async function expectPictureToReturn(tab, scene) {
   assert(await picture(tab) === before, `the picture didn't come back, with ${scene}`);
 }
 
-async function main() {
+async function clueComesBack() {
   const tab = await openTab("?run=7");
   await tap(tab, 0);
   await expectPictureToReturn(tab, "one clue in a run");
@@ -129,8 +137,24 @@ async function main() {
   await tab.close();
 }
 
+// For someone who prefers stillness nothing moves, so nothing else would bring a repaint.
+async function everyStageComesBack(query) {
+  const tab = await openTab(query, { isStill: true });
+  await expectPictureToReturn(tab, `no clue in ${query}`);
+  for (const key of ["a", "ArrowRight", "a", "l"]) await press(tab, key);
+  await expectPictureToReturn(tab, `the view moved in ${query}`);
+  for (let hints = 0; !(await standing(tab)).includes("Caught"); hints++) {
+    assert(hints < 12, "the hints never led to the fish");
+    for (const key of ["h", "a"]) await press(tab, key);
+  }
+
+  await expectPictureToReturn(tab, `the fish showing in ${query}`);
+  await tab.close();
+}
+
 try {
-  await main();
+  await clueComesBack();
+  for (const query of ["?run=7", "?pond=lake&fish=7"]) await everyStageComesBack(query);
 } catch (error) {
   console.error(error);
   process.exitCode = 1;

@@ -1,4 +1,5 @@
 import test_tabs { css, wait }
+import ./geometry/dial { Tool }
 import ./playing { Player, in_pixels, point_at, pond }
 
 with test_tabs
@@ -97,4 +98,49 @@ test "a tap asks nothing while the browser has taken the canvases away" {
   wait(1s)
   player.press(:finger, spot)
   expect player.clues()[1] == "4 Mild at tile 2 paid 29 left" and player.figures() == "10 0 0"
+}
+
+// Moment 0 is before the press lands, 1 is while it's down, and 2 is after it has lifted.
+test "a press asks just when both canvases are there as it lands and as it lifts" {
+  set_time_limit(120s)
+  tool = each(Tool.all)
+  player = Player.using(tool, "/?pond=lake&fish=7")
+  player.tab.set_reduced_motion(true)
+  var asked = 0
+  for canvas in [pond(), css("#surface")] {
+    for lost_at in 0..3 {
+      for back_at in lost_at..3 {
+        spot = in_pixels(player.tab, player.sees(asked))
+        for moment in 0..3 {
+          if moment == lost_at { player.tab.fire_event(canvas, "contextlost") }
+          if moment == back_at { player.tab.fire_event(canvas, "contextrestored") }
+          match (moment, tool) {
+            (0, :finger) => player.tab.finger_down(pond(), spot.x, spot.y)
+            (1, :finger) => player.tab.finger_up()
+            (0, :mouse) => {
+              player.hover(asked)
+              player.tab.pointer_down()
+            }
+            (1, :mouse) => player.tab.pointer_up()
+            else => wait(1s)
+          }
+        }
+
+        if lost_at == back_at { asked += 1 }
+        expect (lost_at, back_at, player.clues().size) == (lost_at, back_at, asked)
+      }
+    }
+  }
+}
+
+test "the pond isn't asked until the last canvas is back" {
+  (first, last) = each((pond(), css("#surface")), (css("#surface"), pond()))
+  player = Player.in_run(7)
+  tell_canvases(player, "contextlost")
+  player.tab.fire_event(first, "contextrestored")
+  player.click(0)
+  expect player.clues().is_empty()
+  player.tab.fire_event(last, "contextrestored")
+  player.click(0)
+  expect player.clues().size == 1
 }
