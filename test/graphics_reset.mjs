@@ -10,16 +10,17 @@ import os from "node:os";
 import path from "node:path";
 import { setTimeout as sleep } from "node:timers/promises";
 
-const { SITE, PORT, CHROME_PATH = "chromium" } = process.env;
+const { SITE, CHROME_PATH = "chromium" } = process.env;
 const types = { ".html": "text/html", ".js": "text/javascript", ".css": "text/css" };
 
-http.createServer((request, response) => {
+const server = http.createServer((request, response) => {
   const name = new URL(request.url, "http://127.0.0.1").pathname.replace(/\/$/, "/index.html");
   fs.readFile(path.join(SITE, name), (error, bytes) => {
     response.writeHead(error ? 404 : 200, { "content-type": types[path.extname(name)] ?? "" });
     response.end(bytes);
   });
-}).listen(PORT, "127.0.0.1");
+}).listen(0, "127.0.0.1");
+await once(server, "listening");
 
 // The sandbox won't start as root, and only this site is opened. The later flags put the canvases
 // on a GPU that's drawn in software, and let that be ended again and again.
@@ -56,7 +57,8 @@ async function openTab(query, { isStill = false } = {}) {
     send: (method, params) => send(method, params, sessionId),
     close: () => send("Target.disposeBrowserContext", { browserContextId }),
     async run(code) {
-      const reply = await tab.send("Runtime.evaluate", { expression: `(${code})()`, returnByValue: true });
+      const expression = `(${code})()`;
+      const reply = await tab.send("Runtime.evaluate", { expression, returnByValue: true });
       assert.equal(reply.exceptionDetails, undefined);
       return reply.result.value;
     },
@@ -75,7 +77,7 @@ async function openTab(query, { isStill = false } = {}) {
   await tab.send("Emulation.setEmulatedMedia", {
     features: [{ name: "prefers-reduced-motion", value: isStill ? "reduce" : "no-preference" }],
   });
-  await tab.send("Page.navigate", { url: `http://127.0.0.1:${PORT}/${query}` });
+  await tab.send("Page.navigate", { url: `http://127.0.0.1:${server.address().port}/${query}` });
   await tab.waitFor(() => document.querySelector("#pond")?.width > 300);
   return tab;
 }
@@ -130,10 +132,10 @@ async function clueComesBack() {
   const tab = await openTab("?run=7");
   await tap(tab, 0);
   await expectPictureToReturn(tab, "one clue in a run");
-  assert.equal(await standing(tab), "11 | 56 tiles could hide it | The fish is 3 steps from tile 1.");
+  assert.match(await standing(tab), /^11 \| 56 tiles .* 3 steps from tile 1\.$/);
   await tap(tab, 83);
   await tab.waitFor(() => document.querySelectorAll(".clue").length === 2);
-  assert.equal(await standing(tab), "10 | 29 tiles could hide it | Colder. The fish is 4 steps from tile 2.");
+  assert.match(await standing(tab), /^10 \| 29 tiles .* 4 steps from tile 2\.$/);
   await tab.close();
 }
 

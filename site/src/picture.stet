@@ -21,6 +21,23 @@ pub live dial = Dial { width: @width }
 
 live bank_patch = game.water.bank_patch()
 
+// A browser that resets its graphics takes each canvas away, and later gives it back blank.
+var lost_canvases = Set<Text>()
+var times_restored = 0
+
+pub live is_missing = not @lost_canvases.is_empty()
+
+// Every canvas has to be painted afresh when this changes.
+pub live canvas_state = (@width, @pixels, @times_restored)
+
+pub fn watch_graphics(canvas: HTMLCanvasElement) {
+  canvas.on_contextlost(_ => @lost_canvases.add(canvas.id))
+  canvas.on_contextrestored(_ => {
+    @lost_canvases.swap_remove(canvas.id)
+    @times_restored += 1
+  })
+}
+
 pub fn watch_size(canvas: HTMLCanvasElement) {
   ResizeObserver(_ => measure(canvas)).observe(canvas)
 
@@ -35,7 +52,7 @@ fn measure(canvas: HTMLCanvasElement) {
 
 task repaint {
   run while @pixels > 0
-  restart on @width, @pixels, game.hunt, aim.tile, finale.route, viewpoint.camera.lens
+  restart on @canvas_state, game.hunt, aim.tile, finale.route, viewpoint.camera.lens
 
   paint(wipe(document.element("canvas#pond")) else return)
 }

@@ -18,6 +18,9 @@ var flick = gestures.Flick.new()
 // A press on moving water isn't a question, since it may land on a tile that nobody meant.
 var was_moving = false
 
+// Nor is one on a pond that couldn't be seen, even if the picture is back before it lifts.
+var was_missing = false
+
 // Whether the latest finger to land joined another, anywhere on the page.
 var is_pinch = false
 
@@ -31,6 +34,7 @@ fn press(event: PointerEvent) {
   @pointers.press(event)
   @flick = gestures.Flick.new()
   @was_moving = viewpoint.camera.is_moving()
+  @was_missing = picture.is_missing
   if viewpoint.camera.is_coasting() { viewpoint.stop() }
 }
 
@@ -45,7 +49,7 @@ fn move(event: PointerEvent) {
 fn lift(event: PointerEvent) {
   if @pointers.count() == 0 { return }
   if @pointers.lift(event) {
-    if event.touch and @is_pinch { return }
+    if @was_missing or picture.is_missing or (event.touch and @is_pinch) { return }
 
     // The first of two taps may have moved the view already, if it doesn't glide.
     if not @taps.is_double(event) and not @was_moving { moves.tap(meaning_of(event)) }
@@ -79,7 +83,10 @@ pub view PondView() {
       role="application"
       tabindex="0"
       aria-label="The pond, with {name_of(viewpoint.middle_tile)} in the middle"
-      on.mount={picture.watch_size(element)}
+      on.mount={
+        picture.watch_size(element)
+        picture.watch_graphics(element)
+      }
       on.pointerdown={press(event)}
       on.pointermove={move(event)}
       on.pointerup={lift(event)}

@@ -38,7 +38,7 @@ fn advance(elapsed: F64) {
 
 task repaint {
   run while picture.pixels > 0
-  restart on picture.dial, picture.pixels, game.hunt, viewpoint.camera.lens, @seconds, @ripple
+  restart on picture.canvas_state, game.hunt, viewpoint.camera.lens, @seconds, @ripple
 
   paint(picture.wipe(document.element("canvas#surface")) else return)
 }
@@ -50,4 +50,6 @@ fn paint(brush: Brush) {
   }
 }
 
-pub view Surface() { <canvas id="surface" aria-hidden="true"></canvas> }
+pub view Surface() {
+  <canvas id="surface" aria-hidden="true" on.mount={picture.watch_graphics(element)}></canvas>
+}
