@@ -46,14 +46,20 @@ claim never uses game.opening except [game.round, game.saved]
 claim before Round.begin(_, next) { game.link returned :good(next) or fresh returned next }
 claim never uses fresh except [game.opening, PondPicker, CatchView]
 
-// A hunt that's half done is only given up once the player has said yes.
-claim before Round.begin(_, _) {
-  Hunt.is_half_done returned false or dialog.confirm returned true
+// A hunt that's half done is only given up once the player has said yes, whichever one is shown.
+claim before Round.begin(round, _) {
+  not round.hunt.is_half_done() or dialog.confirm returned true
 }
 
-// A run that's under way is only replaced if it's named as given up, and that takes a yes.
+// A run that's under way is only replaced if it's named as given up, and that takes a yes to a
+// question that gave its number.
 claim never uses Runbook.open except [runs.open]
-claim before runs.open(_, given_up) { given_up is none or dialog.confirm returned true }
+
+claim before Runbook.open(_, _, given_up, _) {
+  if given_up is some(number) {
+    any dialog.confirm(title) returned true { title == "Give up run {number}?" }
+  }
+}
 
 // Whether a run is a day's goes by the clock, and not by a date that the page has remembered.
 claim before Runbook.open(_, _, _, day) { today.date returned day }

@@ -145,6 +145,25 @@ test "a pond or a fish's link acts on the tab's own hunt, while the run waits" {
   expect player.headline() == "56 tiles could hide it" and player.figures() == "11 0 0"
 }
 
+test "choosing a pond in a run asks just when the tab's own hunt is half done" {
+  set_time_limit(120s)
+  (own_has_clue, run_has_clue) = (each(true, false), each(false, true))
+  player = Player.linked(:lake, 7)
+  if own_has_clue { player.click(0) }
+  player.tab.click("Today's run")
+  if run_has_clue { player.ask(0) }
+  expect player.figures() == if run_has_clue { "11 0 0" } else { "12 0 0" }
+  player.tab.click("Marsh")
+  if own_has_clue {
+    expect player.dialog() == "Let this fish go?"
+    expect player.headline() == "1,008 tiles could hide it"
+    player.tab.click("Keep looking")
+    expect player.clues() == ["6 Cool at tile 1 1,008 left"]
+  } else {
+    expect player.dialog() == "" and player.headline() == "441 tiles could hide it"
+  }
+}
+
 test "a button only replaces a run that has a question after a yes" {
   button = each("New run", "Start a run")
   player = Player.in_run(7)

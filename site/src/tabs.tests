@@ -85,6 +85,22 @@ test "a yes doesn't give up a run that was started while it was being asked for"
   expect player.run_name().starts_with("Run 9 ") and player.figures() == "11 0 0"
 }
 
+test "a yes is for the run that it named, even once the tab has heard of another" {
+  set_time_limit(120s)
+  first = Player.in_run(7)
+  first.click(0)
+  first.tab.visit("/?run=8")
+  second = Player.in_run(9)
+  second.tab.click("Start run 9")
+  second.click(0)
+  expect first.dialog() == "Give up run 7?" and first.run_name().starts_with("Run 9 ")
+  first.tab.click("Start run 8")
+  expect first.dialog() == "Give up run 9?"
+  first.tab.click("Keep my run")
+  expect first.run_name().starts_with("Run 9 ") and first.figures() == "11 0 0"
+  expect first.clues() == ["2 Hot at tile 1 paid 21 left"]
+}
+
 test "a yes in two tabs starts a run once" {
   first = Player.in_run(7)
   first.click(0)
