@@ -118,7 +118,7 @@ test "a link opens at once if there's nothing to lose" {
 // of what later pages in its tab have saved. A test's browser has no such cache, so this stands in.
 fn come_back_to(player: Player, save: Str) {
   player.tab.store(:tab, "hunt", save)
-  player.tab.fire_event(css("main"), "storage")
+  player.tab.fire_event(css(if player.dialog() == "" { "main" } else { "dialog" }), "storage")
   wait(100ms)
 }
 
@@ -148,6 +148,31 @@ test "a page that Back restores keeps a later hunt, even one in a smaller pond" 
   player.tab.press("n")
   player.tab.press("a")
   expect player.route_words() == "The gold route is a shortest one from tile 1: 2 steps."
+}
+
+test "a page that Back restores drops a question that was about the hunt as it was left" {
+  set_time_limit(120s)
+  (save, headline) = each(
+    (`{"puzzle":{"water":"lake","number":7},"asked":[0]}`, "1,008 tiles could hide it"),
+    (`{"puzzle":{"water":"pool","number":7},"asked":[0,1]}`, "29 tiles could hide it"),
+  )
+  player = Player.linked(:pool, 7)
+  player.click(0)
+  player.tab.visit("/")
+  player.tab.click("Marsh")
+  expect player.dialog() == "Let this fish go?"
+  come_back_to(player, save)
+  expect player.dialog() == "" and player.headline() == headline
+}
+
+test "a page that Back restores asks afresh if its link would replace the later hunt" {
+  player = Player.linked(:pool, 7)
+  player.click(0)
+  player.tab.click("Marsh")
+  come_back_to(player, `{"puzzle":{"water":"lake","number":7},"asked":[0]}`)
+  expect player.tab.has_text(css("dialog"), "This link is for another fish.")
+  player.tab.click("Hide a new fish")
+  expect player.headline() == "85 tiles could hide it" and player.dialog() == ""
 }
 
 test "clues that couldn't be saved outlast news from another tab" {
