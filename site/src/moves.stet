@@ -59,6 +59,8 @@ pub fn new_fish(water: Water) {
 }
 
 fn follow_link() {
+  // A page that Back restores may still be asking about a hunt that it no longer shows.
+  switch_to.stop()
   match game.link() {
     :good(linked) => {
       show_own_hunt()
