@@ -82,12 +82,12 @@ async function openTab(query, { isStill = false } = {}) {
   return tab;
 }
 
-// `right` is in pixels from the disk's middle.
-async function tap(tab, right) {
+// `right` is in pixels from the disk's middle, and `timestamp` is when the tap was made.
+async function tap(tab, right, timestamp) {
   const box = await tab.run(() => document.querySelector("#pond").getBoundingClientRect().toJSON());
   const touchPoints = [{ x: box.x + box.width / 2 + right, y: box.y + box.height / 2 }];
-  await tab.send("Input.dispatchTouchEvent", { type: "touchStart", touchPoints });
-  await tab.send("Input.dispatchTouchEvent", { type: "touchEnd", touchPoints: [] });
+  await tab.send("Input.dispatchTouchEvent", { type: "touchStart", touchPoints, timestamp });
+  await tab.send("Input.dispatchTouchEvent", { type: "touchEnd", touchPoints: [], timestamp });
 }
 
 async function press(tab, key) {
@@ -120,7 +120,10 @@ async function expectPictureToReturn(tab, scene) {
   const before = await stillPicture(tab);
   await tab.run(() => {
     window.lost = new Set(document.querySelectorAll("canvas"));
-    for (const canvas of lost) canvas.oncontextrestored = () => lost.delete(canvas);
+    for (const canvas of lost) {
+      canvas.oncontextlost = (event) => window.lostAt = performance.timeOrigin + event.timeStamp;
+      canvas.oncontextrestored = () => lost.delete(canvas);
+    }
   });
   await send("Browser.crashGpuProcess");
   await tab.waitFor(() => lost.size === 0);
@@ -132,6 +135,10 @@ async function clueComesBack() {
   const tab = await openTab("?run=7");
   await tap(tab, 0);
   await expectPictureToReturn(tab, "one clue in a run");
+
+  // The page may be frozen until the canvases are back, and only then hear of a tap on the blank.
+  await tap(tab, 83, await tab.run(() => lostAt / 1000));
+  await sleep(1000);
   assert.match(await standing(tab), /^11 \| 56 tiles .* 3 steps from tile 1\.$/);
   await tap(tab, 83);
   await tab.waitFor(() => document.querySelectorAll(".clue").length === 2);
