@@ -24,8 +24,7 @@ live bank_patch = game.water.bank_patch()
 // A browser that resets its graphics takes each canvas away, and later gives it back blank.
 var lost_canvases = Set<Text>()
 var times_restored = 0
-
-pub live is_missing = not @lost_canvases.is_empty()
+var restored_at_ms = 0.0
 
 // Every canvas has to be painted afresh when this changes.
 pub live canvas_state = (@width, @pixels, @times_restored)
@@ -35,7 +34,13 @@ pub fn watch_graphics(canvas: HTMLCanvasElement) {
   canvas.on_contextrestored(_ => {
     @lost_canvases.swap_remove(canvas.id)
     @times_restored += 1
+    @restored_at_ms = window.performance.now()
   })
+}
+
+// The page may be frozen until the canvases are back, and only then hear of a press on the blank.
+pub fn was_missing_for(event: PointerEvent) -> Bool {
+  not @lost_canvases.is_empty() or event.time_stamp < @restored_at_ms
 }
 
 pub fn watch_size(canvas: HTMLCanvasElement) {

@@ -34,7 +34,7 @@ fn press(event: PointerEvent) {
   @pointers.press(event)
   @flick = gestures.Flick.new()
   @was_moving = viewpoint.camera.is_moving()
-  @was_missing = picture.is_missing
+  @was_missing = picture.was_missing_for(event)
   if viewpoint.camera.is_coasting() { viewpoint.stop() }
 }
 
@@ -49,7 +49,7 @@ fn move(event: PointerEvent) {
 fn lift(event: PointerEvent) {
   if @pointers.count() == 0 { return }
   if @pointers.lift(event) {
-    if @was_missing or picture.is_missing or (event.touch and @is_pinch) { return }
+    if @was_missing or picture.was_missing_for(event) or (event.touch and @is_pinch) { return }
 
     // The first of two taps may have moved the view already, if it doesn't glide.
     if not @taps.is_double(event) and not @was_moving { moves.tap(meaning_of(event)) }
