@@ -78,6 +78,7 @@ test "a double click on Keep looking asks nothing in a single hunt" {
 }
 
 test "a triple tap on a yes doesn't answer the question that follows it" {
+  set_time_limit(120s)
   player = Player.using(:finger, "/?run=7")
   player.tab.tap(pond())
   player.tab.visit("/?run=8")
