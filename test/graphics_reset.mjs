@@ -29,7 +29,8 @@ const chromium = spawn(CHROME_PATH, [
   "--headless", "--no-sandbox", "--remote-debugging-pipe", `--user-data-dir=${profile}`,
   "--use-angle=swiftshader", "--enable-unsafe-swiftshader", "--ignore-gpu-blocklist",
   "--enable-gpu-rasterization", "--disable-gpu-process-crash-limit",
-], { stdio: ["ignore", "ignore", "ignore", "pipe", "pipe"] });
+], { stdio: ["ignore", "ignore", "pipe", "pipe", "pipe"] });
+chromium.stderr.resume();
 
 // DevTools' messages are JSON, and each ends in a zero byte.
 let lastId = 0, unread = "";
@@ -169,8 +170,9 @@ try {
   process.exitCode = 1;
 }
 
-const exit = once(chromium, "exit");
+// Chromium's helpers outlive it, and write to the profile. Its stderr closes once they've ended.
+const closed = once(chromium, "close");
 chromium.kill();
-await exit;
-fs.rmSync(profile, { recursive: true, force: true, maxRetries: 10 });
+await closed;
+fs.rmSync(profile, { recursive: true });
 process.exit();
