@@ -1,6 +1,6 @@
 #!/usr/bin/env node
 // Ends a real Chromium's GPU process under the built site. A page test can send the events that
-// follow, but can't blank a canvas.
+// follow, but can't blank a canvas. This also checks that a canvas on the GPU is wiped clean.
 import assert from "node:assert/strict";
 import { spawn } from "node:child_process";
 import { once } from "node:events";
@@ -100,6 +100,13 @@ const standing = (tab) => tab.run(() =>
   [...document.querySelectorAll(".standing h2, .standing p, .questions dd")]
     .map((element) => element.textContent).join(" | "));
 
+async function catchFish(tab) {
+  for (let hints = 0; !(await standing(tab)).includes("Caught"); hints++) {
+    assert(hints < 12, "the hints never led to the fish");
+    for (const key of ["h", "a"]) await press(tab, key);
+  }
+}
+
 // This reads the screen, since Chromium takes a canvas off the GPU once it has been read back.
 async function picture(tab) {
   return (await tab.send("Page.captureScreenshot")).data;
@@ -153,16 +160,40 @@ async function everyStageComesBack(query) {
   await expectPictureToReturn(tab, `no clue in ${query}`);
   for (const key of ["a", "ArrowRight", "a", "l"]) await press(tab, key);
   await expectPictureToReturn(tab, `the view moved in ${query}`);
-  for (let hints = 0; !(await standing(tab)).includes("Caught"); hints++) {
-    assert(hints < 12, "the hints never led to the fish");
-    for (const key of ["h", "a"]) await press(tab, key);
-  }
-
+  await catchFish(tab);
   await expectPictureToReturn(tab, `the fish showing in ${query}`);
   await tab.close();
 }
 
+// Counts the surface's painted pixels within the disk. It reads a copy, which leaves it on the GPU.
+const paintOnSurface = (tab) => tab.run(() => {
+  const surface = document.querySelector("#surface");
+  const size = surface.width;
+  const pen = new OffscreenCanvas(size, size).getContext("2d", { willReadFrequently: true });
+  pen.arc(size / 2, size / 2, size / 2, 0, 2 * Math.PI);
+  pen.clip();
+  pen.drawImage(surface, 0, 0);
+  return new Uint32Array(pen.getImageData(0, 0, size, size).data.buffer).filter(Boolean).length;
+});
+
+// Whether a wipe is lost depends on timing, and it's likeliest while the catch's ripple is running.
+async function nextFishFindsClearWater() {
+  const tab = await openTab("?pond=pool&fish=7");
+  for (let fish = 0; fish < 4; fish++) {
+    await catchFish(tab);
+    await sleep(300);
+    await tab.run(() => [...document.querySelectorAll("button")]
+      .find((button) => button.textContent.includes("Next fish")).click());
+    await tab.waitFor(() => document.querySelectorAll(".clue").length === 0);
+    await sleep(500);
+    assert.equal(await paintOnSurface(tab), 0, "the last catch was left over the next hunt");
+  }
+
+  await tab.close();
+}
+
 try {
+  await nextFishFindsClearWater();
   await clueComesBack();
   for (const query of ["?run=7", "?pond=lake&fish=7"]) await everyStageComesBack(query);
 } catch (error) {
