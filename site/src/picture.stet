@@ -74,6 +74,12 @@ pub fn wipe(canvas: HTMLCanvasElement) -> Brush? {
   half = @width / 2.0
   pen.set_transform(zoom, 0, 0, zoom, half * zoom, half * zoom)
   pen.clear_rect(-half, -half, @width, @width)
+
+  // On a GPU, Chromium can lose a frame that only clears, and keep the last one. So this paints a
+  // dot in a corner, which the style sheet rounds off.
+  pen.fill_style = "black"
+  pen.fill_rect(-half, -half, 1, 1)
+
   pen.line_cap = :round
   pen.line_join = :round
   Brush { pen, lens: viewpoint.camera.lens, radius: @dial.radius() }
