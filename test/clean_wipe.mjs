@@ -4,15 +4,14 @@
 import assert from "node:assert/strict";
 import { setTimeout as sleep } from "node:timers/promises";
 import { phone, runChecks } from "./helpers/chromium.mjs";
-import { catchFish } from "./helpers/playing.mjs";
+import { catchFish, pressButton } from "./helpers/playing.mjs";
 
 await runChecks({ hasGpu: true }, async (browser) => {
   const tab = await browser.openTab(phone, "?pond=pool&fish=7");
   for (let fish = 0; fish < 4; fish++) {
     await catchFish(tab);
     await sleep(300);
-    await tab.run(() => [...document.querySelectorAll("button")]
-      .find((button) => button.textContent.includes("Next fish")).click());
+    await pressButton(tab, "Next fish");
     await tab.waitFor(() => document.querySelectorAll(".clue").length === 0);
     await sleep(500);
     assert.equal(await paintOnSurface(tab), 0, "the last catch was left over the next hunt");

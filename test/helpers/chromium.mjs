@@ -11,6 +11,7 @@ import { setTimeout as sleep } from "node:timers/promises";
 const { SITE, CHROME_PATH = "chromium" } = process.env;
 
 export const phone = { width: 390, height: 750, mobile: true };
+export const desktop = { width: 1280, height: 800, mobile: false };
 
 // These put the canvases on a GPU that's drawn in software, and let that be ended again and again.
 const gpuFlags = [
@@ -115,9 +116,9 @@ class Tab {
     return this.browser.send(method, params, this.sessionId);
   }
 
-  // Calls a function in the page, so it can't use the script's variables.
-  async run(code) {
-    const expression = `(${code})()`;
+  // Calls a function in the page, where it has its argument and none of the script's variables.
+  async run(code, argument = null) {
+    const expression = `(${code})(${JSON.stringify(argument)})`;
     const reply = await this.send("Runtime.evaluate", { expression, returnByValue: true });
     assert.equal(reply.exceptionDetails, undefined);
     return reply.result.value;

@@ -2,10 +2,15 @@
 import assert from "node:assert/strict";
 import { setTimeout as sleep } from "node:timers/promises";
 
+export async function middleOfPond(tab) {
+  const box = await tab.run(() => document.querySelector("#pond").getBoundingClientRect().toJSON());
+  return { x: box.x + box.width / 2, y: box.y + box.height / 2 };
+}
+
 // `right` is in pixels from the disk's middle, and `timestamp` is when the tap was made.
 export async function tap(tab, right, timestamp) {
-  const box = await tab.run(() => document.querySelector("#pond").getBoundingClientRect().toJSON());
-  const touchPoints = [{ x: box.x + box.width / 2 + right, y: box.y + box.height / 2 }];
+  const { x, y } = await middleOfPond(tab);
+  const touchPoints = [{ x: x + right, y }];
   await tab.send("Input.dispatchTouchEvent", { type: "touchStart", touchPoints, timestamp });
   await tab.send("Input.dispatchTouchEvent", { type: "touchEnd", touchPoints: [], timestamp });
 }
@@ -14,6 +19,14 @@ export async function pressKey(tab, key) {
   for (const type of ["keyDown", "keyUp"]) await tab.send("Input.dispatchKeyEvent", { type, key });
   await sleep(200);
 }
+
+export const pressButton = (tab, label) => tab.run((label) =>
+  [...document.querySelectorAll("button")]
+    .find((button) => button.textContent.includes(label)).click(), label);
+
+// The number that the page gives for the tile in the middle.
+export const middleTile = (tab) => tab.run(() =>
+  Number(document.querySelector("#pond").ariaLabel.match(/\d+/)[0]));
 
 // The purse if there is one, the headline and the latest answer.
 export const standing = (tab) => tab.run(() =>
