@@ -59,6 +59,14 @@ test "each answer lights just the tiles that agree with all of them" {
   ]
 }
 
+test "an answer that's the same as the last is no warmer" {
+  player = Player.linked(:pool, 7)
+  player.click(0)
+  player.click(3)
+  expect player.headline() == "16 tiles could hide it"
+  expect player.news() == "No warmer. The fish is 3 steps from tile 4."
+}
+
 test "tiles keep their clues and their light when the water slides" {
   var player = Player(:pool, 9)
   player.click(0)

@@ -32,6 +32,16 @@ test "leaving a hunt half done has to be confirmed" {
   expect player.headline() == "1,625 tiles could hide it"
 }
 
+test "Escape keeps a hunt that's half done" {
+  player = Player.linked(:pool, 7)
+  player.click(0)
+  player.tab.click("Marsh")
+  expect player.dialog() == "Let this fish go?"
+  player.tab.press("escape")
+  expect player.dialog() == "" and player.clues() == ["3 Warm at tile 1 56 left"]
+  expect player.headline() == "56 tiles could hide it" and player.lit_tiles(85).size == 56
+}
+
 test "a new fish in a smaller pond, in the middle of the winning glide, starts afresh" {
   var player = Player(:lake, 700)
   player.click(700)
@@ -231,6 +241,18 @@ test "dismissing the notice leaves the address to be corrected" {
   expect not tab.is_visible(broken_notice) and tab.address() == "/?pond=lake&fish=7."
   tab.reload()
   expect tab.is_visible(broken_notice)
+}
+
+test "a broken link outlasts leaving the run and going back, and goes with the run's next fish" {
+  player = Player.in_run(7)
+  player.ask(59)
+  player.tab.visit("/?run=7.")
+  player.tab.click("Leave the run")
+  player.tab.click("Back to the run")
+  expect player.tab.is_visible(broken_notice) and player.tab.address() == "/?run=7."
+  player.tab.click("Next fish")
+  expect not player.tab.is_visible(broken_notice) and player.tab.address() == "/"
+  expect player.headline() == "232 tiles could hide it" and player.figures() == "14 1 1"
 }
 
 // Ways to write each part of a link. The first leaves it out, and the next two can be read.
