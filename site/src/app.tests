@@ -1,24 +1,24 @@
 import test_tabs { wait }
 import ./geometry/plane { Point }
-import ./playing { Player, drag, look_at, open_pond, pond }
+import ./playing { Player, drag, look_at, pond }
 
 with test_tabs
 
 test "the pond fills the canvas with lit tiles" {
-  tab = open_pond()
+  tab = Player.at(:pond, "/").tab
   expect look_at(tab, Point { x: 0.1, y: 0.1 }) == :lit
   expect tab.color_at(pond(), 2.0, 2.0).a == 0
 }
 
 test "dragging brings the bank into view, and stops at the shore" {
-  tab = open_pond()
+  tab = Player.at(:pond, "/").tab
   for _ in 0..6 { drag(tab, Point { x: 0.8 }, Point { x: -0.8 }) }
   expect look_at(tab, Point { x: 0.15, y: 0.25 }) == :moss
   expect look_at(tab, Point { x: -0.25 }) == :lit
 }
 
 test "the wheel slides the water too" {
-  tab = open_pond()
+  tab = Player.at(:pond, "/").tab
   for _ in 0..12 { tab.scroll_by(pond(), 200.0, 0.0) }
   wait(50ms)
   expect look_at(tab, Point { x: 0.15, y: 0.25 }) == :moss
@@ -60,7 +60,7 @@ test "each answer lights just the tiles that agree with all of them" {
 }
 
 test "an answer that's the same as the last is no warmer" {
-  player = Player.linked(:pool, 7)
+  player = Player.at(:pool, "/?pond=pool&fish=7")
   player.click(0)
   player.click(3)
   expect player.headline() == "16 tiles could hide it"
@@ -141,7 +141,7 @@ test "Show lit tiles goes to the middle of them" {
 }
 
 test "the sound stays off after a reload" {
-  tab = open_pond()
+  tab = Player.at(:pond, "/").tab
   expect tab.attribute("Sound", "aria-pressed") == "true"
   tab.click("Sound")
   tab.reload()

@@ -16,7 +16,7 @@ test "each card has its own buttons, and can swim the route again" {
     ("/?run=7", true, ["Next fish", "Swim it again"]),
     ("/?run=7", false, ["New run", "Today's run", "Swim it again", "Challenge a friend"]),
   )
-  player = Player.using(:mouse, address)
+  player = Player.at(:pool, address)
   if is_caught {
     for tile in [0, 59] { player.ask(tile) }
   } else {
@@ -35,7 +35,7 @@ test "each card has its own buttons, and can swim the route again" {
 
 test "once the fish has got away, a clue in the list shows its own route, and costs nothing" {
   set_time_limit(120s)
-  player = Player.in_run(7)
+  player = Player.at(:pool, "/?run=7")
   lose_run_7(player)
   player.tab.click("Go to tile 2, which said 4 steps, paid")
   expect player.route_words() == "The gold route is a shortest one from tile 2: 4 steps."

@@ -65,7 +65,7 @@ test "pointing at a clue in the list outlines its whole ring" {
 }
 
 test "a click on a bar asks nothing" {
-  player = Player.linked(:pool, 7)
+  player = Player.at(:pool, "/?pond=pool&fish=7")
   player.tab.click(css(".bars li:nth-child(2)"))
   expect player.clues().is_empty() and player.headline() == "85 tiles could hide it"
 }

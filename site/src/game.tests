@@ -33,7 +33,7 @@ test "leaving a hunt half done has to be confirmed" {
 }
 
 test "Escape keeps a hunt that's half done" {
-  player = Player.linked(:pool, 7)
+  player = Player.at(:pool, "/?pond=pool&fish=7")
   player.click(0)
   player.tab.click("Marsh")
   expect player.dialog() == "Let this fish go?"
@@ -83,8 +83,7 @@ test "a challenge's link hides the same fish in a friend's browser" {
   (words, some(query)) = (player.tab.copied() else "").cut_last('?') else panic("it has a link")
   expect words.starts_with("I caught this fish in 2 questions. Can you do better? http")
 
-  friend = Player { ..player, tab: open_tab("/?{query}", browser: "friend") }
-  wait(100ms)
+  friend = Player.at(:pool, "/?{query}", tab: open_blank_tab(browser: "friend"))
   friend.click(9)
   expect friend.headline() == "Caught in 1 question"
 }
@@ -117,7 +116,7 @@ test "a link doesn't take the place of a hunt that's half done, unless the playe
 }
 
 test "a link opens at once if there's nothing to lose" {
-  player = Player.resumed(:pool, 9, each([], [0, 9]))
+  player = Player(:pool, 9, asked: each([], [0, 9]))
   player.tab.visit("/?pond=lake&fish=42")
   expect player.headline() == "1,625 tiles could hide it"
   player.tab.click("Ask tile 1")
@@ -147,7 +146,7 @@ test "a page that Back restores has the clues that were found since it was left"
 }
 
 test "a page that Back restores keeps a later hunt, even one in a smaller pond" {
-  var player = Player.resumed(:lake, 700, [701, 700])
+  var player = Player(:lake, 700, asked: [701, 700])
   player.go_to_clue(0, 701)
   come_back_to(player, `{"puzzle":{"water":"pool","number":37},"asked":[0]}`)
   player.tab.click("Keep looking")
@@ -166,7 +165,7 @@ test "a page that Back restores drops a question that was about the hunt as it w
     (`{"puzzle":{"water":"lake","number":7},"asked":[0]}`, "1,008 tiles could hide it"),
     (`{"puzzle":{"water":"pool","number":7},"asked":[0,1]}`, "29 tiles could hide it"),
   )
-  player = Player.linked(:pool, 7)
+  player = Player.at(:pool, "/?pond=pool&fish=7")
   player.click(0)
   player.tab.visit("/")
   player.tab.click("Marsh")
@@ -176,7 +175,7 @@ test "a page that Back restores drops a question that was about the hunt as it w
 }
 
 test "a page that Back restores asks afresh if its link would replace the later hunt" {
-  player = Player.linked(:pool, 7)
+  player = Player.at(:pool, "/?pond=pool&fish=7")
   player.click(0)
   player.tab.click("Marsh")
   come_back_to(player, `{"puzzle":{"water":"lake","number":7},"asked":[0]}`)
@@ -186,7 +185,7 @@ test "a page that Back restores asks afresh if its link would replace the later 
 }
 
 test "clues that couldn't be saved outlast news from another tab" {
-  player = Player.resumed(:pool, 9, [0])
+  player = Player(:pool, 9, asked: [0])
   player.tab.set_storage_full(true)
   player.click(1)
   player.tab.store(:local, "muted", "true")
@@ -216,7 +215,7 @@ test "the other parts of an address don't break a link" {
 }
 
 test "a broken link leaves the tab's hunt alone, and its notice goes with the next new fish" {
-  player = Player.linked(:pool, 7)
+  player = Player.at(:pool, "/?pond=pool&fish=7")
   player.click(0)
   player.tab.visit("/?pond=lake&fish=7.")
   expect player.tab.is_visible(broken_notice) and player.tab.count(css("dialog")) == 0
@@ -244,7 +243,7 @@ test "dismissing the notice leaves the address to be corrected" {
 }
 
 test "a broken link outlasts leaving the run and going back, and goes with the run's next fish" {
-  player = Player.in_run(7)
+  player = Player.at(:pool, "/?run=7")
   player.ask(59)
   player.tab.visit("/?run=7.")
   player.tab.click("Leave the run")

@@ -4,7 +4,7 @@ import ./playing { Player, Scan }
 
 test "an answer has one color on the chart, in the list of clues and on the pond" with test_tabs {
   style = "background-color: rgb(246, 142, 159);"
-  player = Player.linked(:pool, 7)
+  player = Player.at(:pool, "/?pond=pool&fish=7")
   expect player.tab.texts(css(".bars li:last-child b")) == ["3"]
   expect player.tab.attribute(css(".bars li:last-child div"), "style") == "height: 3rem; {style}"
 

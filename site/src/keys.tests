@@ -67,7 +67,7 @@ test "the hint's button, pressed by key, takes the aim from a resting mouse" {
 
 test "so do Show lit tiles and a clue in the list" {
   button = each("Show lit tiles", "Go to tile 2, which said 1 step")
-  player = Player.resumed(:pool, 9, [1])
+  player = Player(:pool, 9, asked: [1])
   player.hover(4)
   player.tab.press_in(button, "enter")
   wait(2s)

@@ -33,7 +33,7 @@ test "a run's purse stays in sight however far the page is scrolled, in any wind
   (width, height) = each((320, 640), (390, 750), (667, 375), (844, 390), (834, 1100), (1280, 600))
   tab = open_blank_tab()
   tab.resize(width, height)
-  _ = Player.in_pool(tab, "/?run=7")
+  _ = Player.at(:pool, "/?run=7", tab: tab)
   water = tab.bounding_box(pond())
   expect water.width.is_near(water.height, 1.0) and water.y + water.height <= F64(height)
   expect not water.overlaps(tab.bounding_box(css(".purse")))
@@ -57,7 +57,7 @@ test "the button for today's run is in sight, even after leaving a run, in any w
     each((320, 640), (390, 750), (568, 320), (667, 375), (844, 390), (834, 1100), (1280, 600))
   tab = open_blank_tab()
   tab.resize(width, height)
-  _ = Player.in_pool(tab, "/?pond=pool&fish=7")
+  _ = Player.at(:pool, "/?pond=pool&fish=7", tab: tab)
   button = tab.bounding_box("Today's run")
   expect is_in_window(button, width, height)
   expect [pond(), css(".masthead"), css(".standing")].all(
@@ -76,7 +76,7 @@ test "the button for today's run is in sight, even after leaving a run, in any w
 test "a pond that opens just 300 pixels wide is drawn where its tiles are" {
   tab = open_blank_tab()
   tab.resize(764, 700)
-  player = Player.in_tab(tab, :pool, 9)
+  player = Player(:pool, 9, tab: tab)
   expect player.tab.bounding_box(pond()).width == 300.0
   player.click(0)
   player.click(1)

@@ -10,7 +10,7 @@ fn mark(player: Player) -> Text { player.tab.texts(css(".mark")).join("") }
 fn offer(player: Player) -> Text { player.tab.texts(css(".forecast header")).join("") }
 
 test "the panel gives the mark, and the button says whether a tile beats it" {
-  player = Player.in_run(7)
+  player = Player.at(:pool, "/?run=7")
   expect mark(player) == "The mark is 18.2. 14 tiles beat it, and are free."
   player.hover(29)
   expect offer(player) == "Leaves 17.4 lit, on average. Ask tile 30 free"
@@ -27,7 +27,7 @@ test "the panel gives the mark, and the button says whether a tile beats it" {
 }
 
 test "a free question costs nothing, even on a dark tile, and its clue says so" {
-  player = Player.in_run(8)
+  player = Player.at(:pool, "/?run=8")
   player.click(29)
   expect mark(player) == "The mark is 3.1. 2 tiles beat it, and are free."
   expect player.look_at(40) == :dark and player.look_at(42) == :dark
@@ -57,22 +57,22 @@ test "a free question costs nothing, even on a dark tile, and its clue says so" 
 
 test "a tie pays, and each pond has a mark of its own" {
   set_time_limit(120s)
-  var player = Player.in_run(7)
+  var player = Player.at(:pool, "/?run=7")
   player.ask(59)
-  player.next_fish(:pond)
+  player.go_to_pond(:pond, "Next fish")
   expect mark(player).starts_with("The mark is 43.8. ")
   player.hover(174)
   expect offer(player) == "Leaves 43.8 lit, on average. Ask tile 175 costs 1"
   player.ask(174)
-  player.next_fish(:marsh)
+  player.go_to_pond(:marsh, "Next fish")
   expect mark(player) == "The mark is 90.9. 40 tiles beat it, and are free."
   player.ask(130)
-  player.next_fish(:lake)
+  player.go_to_pond(:lake, "Next fish")
   expect mark(player) == "The mark is 294.2. No tile beats it."
 }
 
 test "an answer doesn't wait for the count, and an old count is never shown with it" {
-  player = Player.in_run(7)
+  player = Player.at(:pool, "/?run=7")
   player.tab.press("a")
   expect player.headline() == "56 tiles could hide it"
   expect mark(player) == "The mark is 14.2. Counting what beats it…"

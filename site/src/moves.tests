@@ -5,7 +5,7 @@ with test_tabs
 
 // The view goes straight to each tile, which saves painting the glides.
 fn open_still(water: Water, number: Int) -> Player {
-  player = Player.linked(water, number)
+  player = Player.at(water, "/?pond={water.name}&fish={number}")
   player.tab.set_reduced_motion(true)
   player
 }

@@ -27,7 +27,7 @@ const scenes: List<Scene> = [
 ]
 
 fn Scene.open(self) -> Player {
-  var player = Player.resumed(@water, @fish, @asked)
+  var player = Player(@water, @fish, asked: @asked)
   player.go_to_clue(0, @asked[0])
   player.drag(plane.origin, @by)
   point_at_first_clue(player)
@@ -77,8 +77,8 @@ test "each tile that can be seen is painted lit or dark, right out to its corner
 
 test "after a change of pond, the canvas shows the hunt that's saved, and so does a reload" {
   set_time_limit(120s)
-  player = Player { ..Player(:pool, 9), tiling: Water.marsh.tiling() }
-  player.tab.click("Marsh")
+  var player = Player(:pool, 9)
+  player.go_to_pond(:marsh, "Marsh")
   player.click(7)
   save = json.decode<Progress>(player.tab.stored(:tab, "hunt") else "")
   expect save.puzzle.water == :marsh and save.asked == [7]
@@ -181,7 +181,7 @@ const bead_ink = TestColor { r: 58, g: 37, b: 0 }
 
 test "every answer from 1 to 12 is written on its own tile's pad" {
   set_time_limit(120s)
-  var player = Player.resumed(:lake, last_tile, ever_further)
+  var player = Player(:lake, last_tile, asked: ever_further)
   for row, tile in ever_further {
     player.go_to_clue(row, tile)
     expect digits_on(Scan(player.tab), plane.origin, 0.2, pad_ink) == "{row + 1}"
@@ -191,7 +191,7 @@ test "every answer from 1 to 12 is written on its own tile's pad" {
 test "a far-off clue's answer is written on the rim" {
   steps = each(2, 11)
   tile = ever_further[steps - 1]
-  player = Player.resumed(:lake, last_tile, [tile])
+  player = Player(:lake, last_tile, asked: [tile])
 
   // Its digits are only eight pixels high, so this needs a sharp screen.
   player.tab.resize(1300, 820, pixel_ratio: 3.0)
@@ -203,7 +203,7 @@ test "a far-off clue's answer is written on the rim" {
 }
 
 test "a bead that's ten steps from the fish says so" {
-  var player = Player.resumed(:lake, last_tile, [816, last_tile])
+  var player = Player(:lake, last_tile, asked: [816, last_tile])
   for _ in 0..2 { player.drag(player.sees(114).within(0.85), plane.origin) }
   expect player.middle() == 114
   expect digits_on(Scan(player.tab), plane.origin, 0.11, bead_ink) == "10"

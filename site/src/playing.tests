@@ -12,12 +12,6 @@ import ./rules/pond { Tile }
 
 pub fn pond() -> Text { css("#pond") }
 
-pub fn open_pond() -> BrowserTab {
-  tab = open_tab("/")
-  wait(100ms)
-  tab
-}
-
 pub fn in_pixels(tab: BrowserTab, point: Point) -> Point {
   width = tab.bounding_box(pond()).width
   point * Dial { width }.radius() + width / 2.0
@@ -69,38 +63,58 @@ fn look_of(color: TestColor) -> Look {
 // where this expects it, the page has lost track of it.
 pub data Player { tab: BrowserTab, tiling: Tiling, camera: Camera }
 
-// Opens the first puzzle whose fish is under this tile.
-pub fn Player.new(water: Water, fish: Tile) -> Player {
-  Player.in_tab(open_blank_tab(), water, fish)
-}
-
-pub fn Player.in_tab(tab: BrowserTab, water: Water, fish: Tile) -> Player {
-  tiling = water.tiling()
-  follow_link(tab, tiling, Puzzle { water, number: number_for(water, tiling, fish) })
-}
-
-// Opens the link that has this number for its fish.
-pub fn Player.linked(water: Water, number: Int) -> Player {
-  follow_link(open_blank_tab(), water.tiling(), Puzzle { water, number })
-}
-
-fn follow_link(tab: BrowserTab, tiling: Tiling, puzzle: Puzzle) -> Player {
-  tab.visit("/?pond={puzzle.water.name}&fish={puzzle.number}")
+// Goes to an address, which has to show this pond. Without a tab, it opens a new one.
+pub fn Player.at(water: Water, address: Str, tab: BrowserTab? = none) -> Player {
+  opened = tab else open_blank_tab()
+  opened.visit(address)
   wait(100ms)
-  tab.set_frame_rate(20)
-  Player { tab, tiling, camera: Camera() }
+  opened.set_frame_rate(20)
+  watching(opened, water)
 }
 
-// Opens a saved hunt, in which these tiles have been asked.
-pub fn Player.resumed(water: Water, fish: Tile, asked: List<Tile>) -> Player {
-  puzzle = Puzzle { water, number: number_for(water, water.tiling(), fish) }
+// Goes to the first puzzle whose fish is under this tile. With `asked`, the tab has that hunt
+// saved.
+pub fn Player.new(
+  water: Water,
+  fish: Tile,
+  asked: List<Tile>? = none,
+  tab: BrowserTab? = none,
+) -> Player {
+  opened = tab else open_blank_tab()
+  puzzle = Puzzle { water, number: number_for(water, fish) }
+  if asked is some(tiles) {
+    opened.store(:tab, "hunt", json.encode(Progress { puzzle, asked: tiles }))
+  }
+
+  Player.at(water, "/?pond={water.name}&fish={puzzle.number}", tab: opened)
+}
+
+// The mouse has a desktop's window, and a finger has a phone's.
+pub fn tab_for(tool: Tool) -> BrowserTab {
   tab = open_blank_tab()
-  tab.store(:tab, "hunt", json.encode(Progress { puzzle, asked }))
-  Player.in_tab(tab, water, fish)
+  if tool == :finger {
+    tab.add_touch_screen()
+    tab.resize(390, 750)
+  }
+
+  tab
+}
+
+// Presses a button that brings another pond, and starts again from the middle of that one.
+pub fn Player.go_to_pond(edit self, water: Water, button: Str) {
+  @tab.click(button)
+  wait(100ms)
+  self = watching(@tab, water)
+}
+
+fn watching(tab: BrowserTab, water: Water) -> Player {
+  expect tab.texts(css(".ponds [aria-pressed=true] b")) == [water.title]
+  Player { tab, tiling: water.tiling(), camera: Camera() }
 }
 
 // puzzle.tests pins which tile each number gives.
-fn number_for(water: Water, tiling: Tiling, fish: Tile) -> Int {
+fn number_for(water: Water, fish: Tile) -> Int {
+  tiling = water.tiling()
   var number = 0
   while Puzzle { water, number }.fish_in(tiling.pond) != fish { number += 1 }
   number
@@ -228,17 +242,6 @@ pub fn Player.strokes_in_middle(self, reach: F64) -> Int {
   List.filled_by(24, at => inked[at + 1] and not inked[at]).count(is_start => is_start)
 }
 
-// Opens a run's link in a new tab.
-pub fn Player.in_run(number: Int) -> Player { Player.in_pool(open_blank_tab(), "/?run={number}") }
-
-// Goes to an address that shows the pool.
-pub fn Player.in_pool(tab: BrowserTab, address: Str) -> Player {
-  tab.visit(address)
-  wait(100ms)
-  tab.set_frame_rate(20)
-  Player { tab, tiling: Water.pool.tiling(), camera: Camera() }
-}
-
 // The purse, the fish caught and the best.
 pub fn Player.figures(self) -> Text { @tab.texts(css(".purse dd")).join(" ") }
 
@@ -249,24 +252,6 @@ pub fn Player.ask(self, tile: Tile) {
   @hover(tile)
   @tab.press("a")
   wait(50ms)
-}
-
-pub fn Player.next_fish(edit self, water: Water) {
-  @tab.click("Next fish")
-  wait(100ms)
-  @tiling = water.tiling()
-  @camera = Camera()
-}
-
-// The mouse has a desktop's window, and a finger has a phone's.
-pub fn Player.using(tool: Tool, address: Str) -> Player {
-  tab = open_blank_tab()
-  if tool == :finger {
-    tab.add_touch_screen()
-    tab.resize(390, 750)
-  }
-
-  Player.in_pool(tab, address)
 }
 
 // A spot is in pixels from the window's corner.

@@ -1,6 +1,6 @@
 import test_tabs { css, wait }
 import ./geometry/dial { Tool }
-import ./playing { Player, in_pixels, point_at, pond }
+import ./playing { Player, in_pixels, point_at, pond, tab_for }
 
 with test_tabs
 
@@ -86,7 +86,7 @@ fn tell_canvases(player: Player, event: Str) {
 }
 
 test "a tap asks nothing while the browser has taken the canvases away" {
-  player = Player.using(:finger, "/?run=7")
+  player = Player.at(:pool, "/?run=7", tab: tab_for(:finger))
   player.tab.tap(pond())
   wait(3s)
   spot = player.middle_of(pond()) + Point { x: 83.0 }
@@ -104,7 +104,7 @@ test "a tap asks nothing while the browser has taken the canvases away" {
 test "a press asks just when both canvases are there as it lands and as it lifts" {
   set_time_limit(120s)
   tool = each(Tool.all)
-  player = Player.using(tool, "/?pond=lake&fish=7")
+  player = Player.at(:lake, "/?pond=lake&fish=7", tab: tab_for(tool))
   player.tab.set_reduced_motion(true)
   var asked = 0
   for canvas in [pond(), css("#surface")] {
@@ -135,7 +135,7 @@ test "a press asks just when both canvases are there as it lands and as it lifts
 
 test "the pond isn't asked until the last canvas is back" {
   (first, last) = each((pond(), css("#surface")), (css("#surface"), pond()))
-  player = Player.in_run(7)
+  player = Player.at(:pool, "/?run=7")
   tell_canvases(player, "contextlost")
   player.tab.fire_event(first, "contextrestored")
   player.click(0)

@@ -3,7 +3,7 @@ import random
 import test_tabs { css, wait }
 import ./geometry/dial { Tool }
 import ./geometry/plane { Point }
-import ./playing { Player, in_pixels, pond }
+import ./playing { Player, in_pixels, pond, tab_for }
 
 with test_tabs
 
@@ -16,7 +16,7 @@ fn Player.press_twice(self, tool: Tool, spot: Point) {
 
 test "a double click on Keep my run doesn't spend the last question, and a later click does" {
   set_time_limit(120s)
-  player = Player.in_run(7)
+  player = Player.at(:pool, "/?run=7")
   for tile in 0..12 {
     if tile != 1 { player.ask(tile) }
   }
@@ -34,7 +34,7 @@ test "a double click on Keep my run doesn't spend the last question, and a later
 }
 
 test "a double tap on Keep my run asks nothing" {
-  player = Player.using(:finger, "/?run=7")
+  player = Player.at(:pool, "/?run=7", tab: tab_for(:finger))
   player.tab.tap(pond())
   player.tab.visit("/?run=8")
   player.press_twice(:finger, player.middle_of("Keep my run"))
@@ -43,7 +43,7 @@ test "a double tap on Keep my run asks nothing" {
 }
 
 test "a double click on a yes asks nothing in the run that it starts" {
-  player = Player.in_run(7)
+  player = Player.at(:pool, "/?run=7")
   player.tab.resize(1920, 1080)
   player.tab.click(pond())
   player.tab.visit("/?run=8")
@@ -53,7 +53,7 @@ test "a double click on a yes asks nothing in the run that it starts" {
 }
 
 test "a double click beside the help only closes it" {
-  player = Player.in_run(7)
+  player = Player.at(:pool, "/?run=7")
   player.tab.click("How to play")
   expect player.dialog() == "How to play"
   player.press_twice(:mouse, player.middle_of(pond()) - Point { x: 200.0 })
@@ -61,7 +61,7 @@ test "a double click beside the help only closes it" {
 }
 
 test "a double click on Back to the pond only closes the help" {
-  player = Player.in_run(7)
+  player = Player.at(:pool, "/?run=7")
   player.tab.resize(1920, 1080)
   player.tab.click("How to play")
   player.tab.hover("Back to the pond")
@@ -70,7 +70,7 @@ test "a double click on Back to the pond only closes the help" {
 }
 
 test "a double click on Keep looking asks nothing in a single hunt" {
-  player = Player.linked(:pool, 7)
+  player = Player.at(:pool, "/?pond=pool&fish=7")
   player.click(0)
   player.tab.visit("/?pond=pond&fish=7")
   player.press_twice(:mouse, player.middle_of("Keep looking"))
@@ -79,10 +79,10 @@ test "a double click on Keep looking asks nothing in a single hunt" {
 
 test "a triple tap on a yes doesn't answer the question that follows it" {
   set_time_limit(120s)
-  player = Player.using(:finger, "/?run=7")
+  player = Player.at(:pool, "/?run=7", tab: tab_for(:finger))
   player.tab.tap(pond())
   player.tab.visit("/?run=8")
-  other = Player.in_run(9)
+  other = Player.at(:pool, "/?run=9")
   other.tab.click("Start run 9")
   other.click(0)
   spot = player.middle_of("Start run 8")
@@ -126,7 +126,7 @@ fn Player.expect_one_press_to_count(self, tool: Tool, spot: Point, gaps: [Durati
 
 // The run and the tab's own hunt both have a clue to lose, and the run is shown.
 fn with_much_at_stake(tool: Tool) -> Player {
-  player = Player.using(tool, "/?pond=pool&fish=7")
+  player = Player.at(:pool, "/?pond=pool&fish=7", tab: tab_for(tool))
   player.tab.set_reduced_motion(true)
   player.tab.press("a")
   player.tab.visit("/?run=7")
@@ -192,7 +192,7 @@ fn Player.slide_finger_down(self, target: Str, finger: Int, across: F64 = 0.5) {
 
 test "a pinch with a finger on the panel asks nothing, and a slow press by itself still asks" {
   set_time_limit(120s)
-  player = Player.using(:finger, "/?run=7")
+  player = Player.at(:pool, "/?run=7", tab: tab_for(:finger))
   targets = [pond(), css(".standing")]
   for (first_down, first_up) in [(0, 0), (1, 0), (0, 1), (1, 1)] {
     for at in [first_down, 1 - first_down] { player.rest_finger_on(targets[at], at + 1) }
@@ -213,7 +213,7 @@ test "a pinch with a finger on the panel asks nothing, and a slow press by itsel
 test "a touch on the pond asks just when no other finger was on the page during it" {
   set_time_limit(6m)
   (seed, address) = each((1, "/?run=7"), (2, "/?pond=pool&fish=7"))
-  player = Player.using(:finger, address)
+  player = Player.at(:pool, address, tab: tab_for(:finger))
   player.tab.resize(390, 1000)
   player.tab.set_reduced_motion(true)
   player.tab.press("a")

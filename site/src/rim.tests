@@ -15,7 +15,7 @@ const piled: List<(Int, Text)> = [(0, "5"), (6, "7"), (1, "6")]
 const windows: List<(Int, Int)> = [(1300, 820), (390, 750)]
 
 fn open_pile(window: (Int, Int)) -> Player {
-  var player = Player.linked(:marsh, 36)
+  var player = Player.at(:marsh, "/?pond=marsh&fish=36")
   for tile in [0, 1, 6] { player.click(tile) }
   player.tab.set_reduced_motion(true)
   player.tab.resize(window.0, window.1, pixel_ratio: 3.0)

@@ -12,12 +12,12 @@ fn down_to_one() -> Player {
   accounts = `"earlier":0,"paid":11,"asked":[0,1,2,3,4,5,6,7,8,9,10],"free":[],"is_caught":false`
   kept = `{"number":7,"is_practice":false,` + accounts + "}"
   tab.store(:local, "runs", `{"kept":` + kept + `,"best":5,"tried":[3,7]}`)
-  Player.in_pool(tab, "/?run=7")
+  Player.at(:pool, "/?run=7", tab: tab)
 }
 
 test "the fish gets away when the purse is empty, and nothing more can be asked" {
   set_time_limit(120s)
-  player = Player.in_run(7)
+  player = Player.at(:pool, "/?run=7")
   for tile in 0..11 { player.ask(tile) }
   expect player.figures() == "1 0 0" and not player.shows_fish(59)
   player.ask(11)
@@ -76,7 +76,7 @@ test "no button that moves a run on is ever where the Ask button was" {
 }
 
 test "the help explains the run" {
-  player = Player.in_run(7)
+  player = Player.at(:pool, "/?run=7")
   player.tab.click("How to play")
   expect player.tab.is_visible("The run")
   expect player.tab.has_text(css(".help"), "any tile with a lower average is free to ask")

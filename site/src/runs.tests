@@ -5,7 +5,7 @@ import ./playing { Player }
 with test_tabs
 
 test "a question costs one, and asking it again costs nothing" {
-  player = Player.in_run(7)
+  player = Player.at(:pool, "/?run=7")
   expect player.run_name() == "Run 7 Fish 1, in the pool" and player.figures() == "12 0 0"
   expect player.headline() == "85 tiles could hide it"
   for _ in 0..2 {
@@ -21,28 +21,28 @@ test "a question costs one, and asking it again costs nothing" {
 
 test "each catch adds three, and the fish go round the ponds" {
   set_time_limit(120s)
-  var player = Player.in_run(7)
+  var player = Player.at(:pool, "/?run=7")
   player.ask(59)
   expect player.figures() == "14 1 1" and player.headline() == "Caught in 1 question"
-  player.next_fish(:pond)
+  player.go_to_pond(:pond, "Next fish")
   expect player.run_name() == "Run 7 Fish 2, in the pond" and player.figures() == "14 1 1"
   player.ask(174)
   expect player.figures() == "16 2 2"
-  player.next_fish(:marsh)
+  player.go_to_pond(:marsh, "Next fish")
   player.ask(130)
   expect player.figures() == "18 3 3"
-  player.next_fish(:lake)
+  player.go_to_pond(:lake, "Next fish")
   player.ask(1011)
   expect player.figures() == "20 4 4"
   player.tab.reload()
-  player.next_fish(:pool)
+  player.go_to_pond(:pool, "Next fish")
   player.ask(19)
   expect player.news() == "It was under tile 20."
   expect player.tab.stored(:local, "logbook") is none
 }
 
 test "another run's link needs a yes, and a number that's been tried is practice" {
-  player = Player.in_run(7)
+  player = Player.at(:pool, "/?run=7")
   player.click(0)
   player.tab.visit("/?run=8")
   player.tab.click("Keep my run")
@@ -61,14 +61,14 @@ test "another run's link needs a yes, and a number that's been tried is practice
 }
 
 test "the kept run's own link shows it as it stands" {
-  Player.in_run(7).click(0)
-  player = Player.in_run(7)
+  Player.at(:pool, "/?run=7").click(0)
+  player = Player.at(:pool, "/?run=7")
   expect player.tab.count(css("dialog")) == 0 and player.figures() == "11 0 0"
   expect player.run_name() == "Run 7 Fish 1, in the pool" and player.clues().size == 1
 }
 
 test "a broken link leaves the run as it was" {
-  player = Player.in_run(7)
+  player = Player.at(:pool, "/?run=7")
   player.click(0)
   before = player.tab.stored(:local, "runs")
   for query in ["run=7.", "run=-1", "run=1000000", "run=8&pond=lake&fish=7", "run", "run=8&fish"] {
@@ -80,7 +80,7 @@ test "a broken link leaves the run as it was" {
 }
 
 test "the last run's link opens, whatever else is in the address" {
-  player = Player.in_run(0)
+  player = Player.at(:pool, "/?run=0")
   player.tab.visit("/?run=999999&from=mail")
   wait(100ms)
   player.click(19)
@@ -89,9 +89,9 @@ test "the last run's link opens, whatever else is in the address" {
 }
 
 test "leaving the run and going back lose nothing, and the run outlasts its tab" {
-  own = Player.linked(:lake, 7)
+  own = Player.at(:lake, "/?pond=lake&fish=7")
   own.click(0)
-  player = Player.in_pool(own.tab, "/?run=7")
+  player = Player.at(:pool, "/?run=7", tab: own.tab)
   player.click(0)
   player.tab.click("Leave the run")
   expect player.headline() == "1,008 tiles could hide it" and player.figures() == ""
@@ -101,7 +101,7 @@ test "leaving the run and going back lose nothing, and the run outlasts its tab"
   expect player.headline() == "56 tiles could hide it" and player.figures() == "11 0 0"
   player.tab.close()
 
-  afresh = Player.in_pool(open_blank_tab(), "/")
+  afresh = Player.at(:pond, "/")
   expect afresh.headline() == "232 tiles could hide it"
   afresh.tab.click("Back to the run")
   expect afresh.headline() == "56 tiles could hide it" and afresh.figures() == "11 0 0"
@@ -109,8 +109,8 @@ test "leaving the run and going back lose nothing, and the run outlasts its tab"
 
 test "a reload stays in the run, though the tab began with a fish's link" {
   button = each("Start a run", "Back to the run")
-  _ = Player.in_run(7)
-  player = Player.linked(:lake, 7)
+  _ = Player.at(:pool, "/?run=7")
+  player = Player.at(:lake, "/?pond=lake&fish=7")
   player.tab.click(button)
   player.tab.reload()
   expect player.headline() == "85 tiles could hide it" and player.figures() == "12 0 0"
@@ -120,9 +120,9 @@ test "a reload stays in the run, though the tab began with a fish's link" {
 }
 
 test "a pond or a fish's link acts on the tab's own hunt, while the run waits" {
-  own = Player.linked(:lake, 7)
+  own = Player.at(:lake, "/?pond=lake&fish=7")
   own.click(0)
-  player = Player.in_pool(own.tab, "/?run=7")
+  player = Player.at(:pool, "/?run=7", tab: own.tab)
   player.click(0)
   player.tab.click("Marsh")
   player.tab.click("Keep looking")
@@ -148,9 +148,9 @@ test "a pond or a fish's link acts on the tab's own hunt, while the run waits" {
 test "choosing a pond in a run asks just when the tab's own hunt is half done" {
   set_time_limit(120s)
   (own_has_clue, run_has_clue) = (each(true, false), each(false, true))
-  player = Player.linked(:lake, 7)
+  var player = Player.at(:lake, "/?pond=lake&fish=7")
   if own_has_clue { player.click(0) }
-  player.tab.click("Today's run")
+  player.go_to_pond(:pool, "Today's run")
   if run_has_clue { player.ask(0) }
   expect player.figures() == if run_has_clue { "11 0 0" } else { "12 0 0" }
   player.tab.click("Marsh")
@@ -166,7 +166,7 @@ test "choosing a pond in a run asks just when the tab's own hunt is half done" {
 
 test "a button only replaces a run that has a question after a yes" {
   button = each("New run", "Start a run")
-  player = Player.in_run(7)
+  player = Player.at(:pool, "/?run=7")
   player.click(0)
   before = player.tab.stored(:local, "runs")
   if button == "Start a run" { player.tab.click("Leave the run") }
@@ -189,7 +189,7 @@ test "a damaged run isn't shown, and another can be started" {
   kept =
     `{"number":7,"is_practice":false,"earlier":0,"paid":1,"asked":[85],"free":[],"is_caught":false}`
   tab.store(:local, "runs", `{"kept":` + kept + `,"best":4,"tried":[7]}`)
-  player = Player.in_pool(tab, "/")
+  player = Player.at(:pond, "/", tab: tab)
   tab.click("Back to the run")
   expect tab.is_visible("The saved run is damaged, so it can't be shown.")
   tab.click("Start a run")
@@ -199,7 +199,7 @@ test "a damaged run isn't shown, and another can be started" {
 
 test "a run survives being poked at random" {
   set_time_limit(120s)
-  player = Player.in_run(7)
+  player = Player.at(:pool, "/?run=7")
   player.click(0)
   player.tab.set_frame_rate(5)
   player.tab.run_random_steps(40)

@@ -9,7 +9,7 @@ import ./runbook { Runbook }
 with test_tabs
 
 test "two tabs show the same run, whichever of them asks" {
-  (first, second) = (Player.in_run(7), Player.in_run(7))
+  (first, second) = (Player.at(:pool, "/?run=7"), Player.at(:pool, "/?run=7"))
   first.click(0)
   expect second.clues() == ["3 Warm at tile 1 paid 56 left"] and second.figures() == "11 0 0"
   second.click(1)
@@ -20,7 +20,7 @@ test "two tabs show the same run, whichever of them asks" {
 }
 
 test "another tab's question leaves the view alone, and its catch and next fish are followed" {
-  (first, second) = (Player.in_run(7), Player.in_run(7))
+  (first, second) = (Player.at(:pool, "/?run=7"), Player.at(:pool, "/?run=7"))
   second.tab.set_reduced_motion(true)
   second.tab.press("right")
   wait(100ms)
@@ -36,12 +36,12 @@ test "another tab's question leaves the view alone, and its catch and next fish 
 test "a tab that shows its own hunt isn't disturbed by the run" {
   own = Player(:pool, 9)
   own.click(0)
-  Player.in_run(7).click(1)
+  Player.at(:pool, "/?run=7").click(1)
   expect own.clues() == ["2 Hot at tile 1 21 left"] and own.tab.is_visible("Back to the run")
 }
 
 test "a reload shows the run that another tab has started, and doesn't bring back its link's" {
-  (first, second) = (Player.in_run(7), Player.in_run(8))
+  (first, second) = (Player.at(:pool, "/?run=7"), Player.at(:pool, "/?run=8"))
   first.tab.reload()
   expect [first, second].all(player => player.run_name().starts_with("Run 8 "))
 }
@@ -55,7 +55,7 @@ fn ask_unheard(player: Player, number: Int, tile: Int) {
 }
 
 test "a tab that has fallen behind catches up, and asks nothing at a price that's out of date" {
-  player = Player.in_run(7)
+  player = Player.at(:pool, "/?run=7")
   player.hover(29)
   ask_unheard(player, 7, 0)
   expect player.tab.is_visible("Ask tile 30 free")
@@ -66,7 +66,7 @@ test "a tab that has fallen behind catches up, and asks nothing at a price that'
 }
 
 test "a tab that has fallen behind still needs a yes to replace the run" {
-  player = Player.in_run(7)
+  player = Player.at(:pool, "/?run=7")
   ask_unheard(player, 7, 0)
   player.tab.click("New run")
   player.tab.click("Keep my run")
@@ -74,7 +74,7 @@ test "a tab that has fallen behind still needs a yes to replace the run" {
 }
 
 test "a yes doesn't give up a run that was started while it was being asked for" {
-  player = Player.in_run(7)
+  player = Player.at(:pool, "/?run=7")
   player.click(0)
   player.tab.visit("/?run=8")
   ask_unheard(player, 9, 0)
@@ -87,10 +87,10 @@ test "a yes doesn't give up a run that was started while it was being asked for"
 
 test "a yes is for the run that it named, even once the tab has heard of another" {
   set_time_limit(120s)
-  first = Player.in_run(7)
+  first = Player.at(:pool, "/?run=7")
   first.click(0)
   first.tab.visit("/?run=8")
-  second = Player.in_run(9)
+  second = Player.at(:pool, "/?run=9")
   second.tab.click("Start run 9")
   second.click(0)
   expect first.dialog() == "Give up run 7?" and first.run_name().starts_with("Run 9 ")
@@ -102,10 +102,10 @@ test "a yes is for the run that it named, even once the tab has heard of another
 }
 
 test "a yes in two tabs starts a run once" {
-  first = Player.in_run(7)
+  first = Player.at(:pool, "/?run=7")
   first.click(0)
   first.tab.visit("/?run=8")
-  second = Player.in_run(8)
+  second = Player.at(:pool, "/?run=8")
   first.tab.click("Start run 8")
   first.click(0)
   second.tab.click("Start run 8")
@@ -115,7 +115,7 @@ test "a yes in two tabs starts a run once" {
 const unsaved_notice = "This browser wouldn't save the run, so nothing has changed."
 
 test "a question that can't be saved isn't answered, so a reload has nothing to refund" {
-  player = Player.in_run(7)
+  player = Player.at(:pool, "/?run=7")
   player.click(0)
   player.tab.set_storage_full(true)
   player.click(1)
@@ -129,13 +129,13 @@ test "a question that can't be saved isn't answered, so a reload has nothing to 
 }
 
 test "a first run that can't be saved isn't started, and can be once there's room" {
-  player = Player.linked(:pool, 7)
+  player = Player.at(:pool, "/?pond=pool&fish=7")
   player.tab.set_storage_full(true)
   player.tab.click("Start a run")
   expect player.tab.is_visible(unsaved_notice) and player.figures() == ""
   player.tab.set_storage_full(false)
   is_started_elsewhere = each(false, true)
-  if is_started_elsewhere { Player.in_run(7).click(0) }
+  if is_started_elsewhere { Player.at(:pool, "/?run=7").click(0) }
   player.tab.click(if is_started_elsewhere { "Back to the run" } else { "Start a run" })
   player.click(1)
   player.tab.reload()
@@ -144,7 +144,7 @@ test "a first run that can't be saved isn't started, and can be once there's roo
 
 // As in game.tests, this stands in for the browser's cache.
 test "a page that Back restores shows whichever a later page chose, unless its link says" {
-  player = Player.in_run(7)
+  player = Player.at(:pool, "/?run=7")
   player.tab.store(:tab, "shows_run", "false")
   player.tab.fire_event(css("main"), "storage")
   expect player.figures() == "" and player.headline() == "232 tiles could hide it"

@@ -20,10 +20,8 @@ fn two_minutes_to_midnight() -> FakeClock { clock_at(24h - 2m) }
 
 fn Player.title(self) -> Text { @tab.texts(css(".purse b")).join("") }
 
-fn Player.press_today(self) {
-  @tab.click(button)
-  wait(100ms)
-}
+// A run's first fish is in the pool.
+fn Player.press_today(edit self) { @go_to_pond(:pool, button) }
 
 fn Player.is_asked_for_yes(self) -> Bool { @tab.count(css("dialog")) > 0 }
 
@@ -35,7 +33,7 @@ fn Player.wait_hidden(self, time: Duration) {
 }
 
 fn in_todays_run() -> Player {
-  player = Player.in_pool(open_blank_tab(), "/")
+  var player = Player.at(:pond, "/")
   player.press_today()
   player
 }
@@ -61,7 +59,7 @@ fn Player.card_offers(self) -> List<Text> { @tab.texts(css(".catch button")) }
 test "the button starts today's run, and later shows it as it stands" {
   tab = open_blank_tab()
   tab.resize(390, 750)
-  player = Player.in_pool(tab, "/")
+  var player = Player.at(:pond, "/", tab: tab)
   player.press_today()
   expect player.title() == "Today's run 270301" and player.figures() == "12 0 0"
   player.ask(0)
@@ -78,7 +76,7 @@ fn expect_run_in(zone: Str, number: Int, fish: Int, language: Str = "en-US") {
   tab = open_blank_tab(browser: "{zone} {number}")
   tab.set_time_zone(zone)
   tab.set_language(language)
-  player = Player.in_pool(tab, "/")
+  var player = Player.at(:pond, "/", tab: tab)
   player.press_today()
   expect player.title() == "Today's run {number}"
   player.ask(fish)
@@ -99,7 +97,7 @@ test "a language with other years or digits gets the same run" {
 }
 
 test "the button reads the date as it's pressed" with Clock = two_minutes_to_midnight() {
-  player = Player.in_pool(open_blank_tab(), "/")
+  var player = Player.at(:pond, "/")
   wait(2m)
   player.press_today()
   expect player.title() == "Today's run 270302"
@@ -107,15 +105,15 @@ test "the button reads the date as it's pressed" with Clock = two_minutes_to_mid
 
 test "the button needs a yes to replace a run that's under way, and reads the date again after it"
     with Clock = two_minutes_to_midnight() {
-  player = Player.in_run(7)
+  player = Player.at(:pool, "/?run=7")
   player.ask(0)
   before = player.tab.stored(:local, "runs")
   player.tab.click("Leave the run")
-  player.press_today()
+  player.tab.click(button)
   player.tab.click("Keep my run")
   expect player.title() == "" and player.tab.stored(:local, "runs") == before
 
-  player.press_today()
+  player.tab.click(button)
   expect player.tab.is_visible("Give up run 7?")
   wait(2m)
   player.tab.click("Start today's run")
@@ -123,7 +121,7 @@ test "the button needs a yes to replace a run that's under way, and reads the da
 }
 
 test "today's run is practice once it has been tried" {
-  player = in_todays_run()
+  var player = in_todays_run()
   player.ask(0)
   player.tab.click("New run")
   player.tab.click("Start a new run")
@@ -150,7 +148,7 @@ test "midnight changes a run's name within a minute, and nothing else"
 }
 
 test "a reload stays in today's run, though the tab began with a fish's link" {
-  player = Player.linked(:lake, 7)
+  var player = Player.at(:lake, "/?pond=lake&fish=7")
   player.press_today()
   player.tab.reload()
   expect player.title() == "Today's run 270301"
@@ -159,7 +157,7 @@ test "a reload stays in today's run, though the tab began with a fish's link" {
 test "yesterday's link shows its ended run, whose card now offers today's"
     with Clock = two_minutes_to_midnight() {
   set_time_limit(120s)
-  player = in_todays_run()
+  var player = in_todays_run()
   player.lose()
   expect player.card_offers() == ["New run"]
   player.wait_hidden(3m)
@@ -210,7 +208,7 @@ test "a run that has no question gives way at a reload, but not at its own link 
 test "going back to the run a week later starts that day's, in every tab"
     with Clock = two_minutes_to_midnight() {
   set_time_limit(5m)
-  (first, second) = (Player.in_run(270301), Player.in_run(270301))
+  (first, second) = (Player.at(:pool, "/?run=270301"), Player.at(:pool, "/?run=270301"))
   expect [first, second].all(player => player.title() == "Today's run 270301")
   first.tab.click("Leave the run")
   wait(6 * 24h + 3m)
@@ -245,7 +243,7 @@ test "an earlier day's run that's under way only gives way after a yes"
 
 test "a run that's started after its day is ordinary" with Clock = clock_at(48h - 2m) {
   set_time_limit(120s)
-  player = Player.in_run(270301)
+  player = Player.at(:pool, "/?run=270301")
   expect player.title() == "Run 270301"
   player.reload()
   expect player.title() == "Run 270301"
@@ -258,7 +256,7 @@ test "a run that's started after its day is ordinary" with Clock = clock_at(48h 
 test "a run that's started before its day is called today's on that day, and stays ordinary"
     with Clock = two_minutes_to_midnight() {
   set_time_limit(120s)
-  player = Player.in_run(270302)
+  var player = Player.at(:pool, "/?run=270302")
   expect player.title() == "Run 270302"
   wait(3m)
   expect player.title() == "Today's run 270302"
@@ -271,7 +269,7 @@ test "a run that's started before its day is called today's on that day, and sta
 
 test "a tab that shows its own hunt keeps it overnight, and leaves the run alone"
     with Clock = two_minutes_to_midnight() {
-  player = Player.linked(:lake, 7)
+  var player = Player.at(:lake, "/?pond=lake&fish=7")
   player.click(0)
   player.press_today()
   player.tab.click("Leave the run")
@@ -301,7 +299,7 @@ test "a yes for yesterday's run doesn't replace one that another tab has started
   first.ask(0)
   wait(3m)
   first.reload()
-  Player.in_run(7).tab.click("Start run 7")
+  Player.at(:pool, "/?run=7").tab.click("Start run 7")
   first.tab.click("Start today's run")
   expect first.title() == "Run 7"
 }
