@@ -1,27 +1,28 @@
 import test_tabs { wait }
 import ./geometry/plane { Point }
-import ./playing { Player, drag, look_at, pond }
+import ./numerals { digits_on, pad_ink }
+import ./playing { Player, Scan, pond }
 
 with test_tabs
 
 test "the pond fills the canvas with lit tiles" {
   tab = Player.at(:pond, "/").tab
-  expect look_at(tab, Point { x: 0.1, y: 0.1 }) == :lit
+  expect Scan(tab).look_at(Point { x: 0.1, y: 0.1 }) == :lit
   expect tab.color_at(pond(), 2.0, 2.0).a == 0
 }
 
 test "dragging brings the bank into view, and stops at the shore" {
-  tab = Player.at(:pond, "/").tab
-  for _ in 0..6 { drag(tab, Point { x: 0.8 }, Point { x: -0.8 }) }
-  expect look_at(tab, Point { x: 0.15, y: 0.25 }) == :moss
-  expect look_at(tab, Point { x: -0.25 }) == :lit
+  var player = Player.at(:pond, "/")
+  for _ in 0..6 { player.drag(Point { x: 0.8 }, Point { x: -0.8 }) }
+  expect Scan(player.tab).look_at(Point { x: 0.15, y: 0.25 }) == :moss
+  expect Scan(player.tab).look_at(Point { x: -0.25 }) == :lit
 }
 
 test "the wheel slides the water too" {
   tab = Player.at(:pond, "/").tab
   for _ in 0..12 { tab.scroll_by(pond(), 200.0, 0.0) }
   wait(50ms)
-  expect look_at(tab, Point { x: 0.15, y: 0.25 }) == :moss
+  expect Scan(tab).look_at(Point { x: 0.15, y: 0.25 }) == :moss
 }
 
 // Tile 0 is in the middle. In the pool, tiles 1 to 7 surround it, 8 to 28 surround those, and 29 to
@@ -95,7 +96,7 @@ test "neither a drag, a right click nor an interrupted touch asks anything" {
   var player = Player(:pool, 9)
   player.drag(Point { x: 0.1 }, Point { x: 0.2 })
   player.tab.right_click(pond())
-  player.tab.finger_down(pond(), 300.0, 300.0)
+  player.put_down(:finger, Point { x: -0.22, y: -0.22 })
   player.tab.cancel_touch()
   expect player.clues().is_empty()
   player.tab.tap(pond())
@@ -110,7 +111,7 @@ test "a clue in the list leads back to its tile, and a click on the way asks not
   player.click(0)
   player.arrive_at(20)
   expect player.clues().size == 1
-  expect look_at(player.tab, Point { x: 0.2 }) == :other
+  expect Scan(player.tab).look_at(Point { x: 0.2 }) == :other
 }
 
 test "a tile that's too small to hit is brought closer, and can then be asked" {
@@ -127,8 +128,8 @@ test "lamps on the rim point to lit tiles that are too far off to see" {
   player.click(1)
   player.click(9)
   beside_fish = player.sees(700) * 1.02
-  expect look_at(player.tab, beside_fish) == :lit
-  expect look_at(player.tab, -beside_fish) != :lit
+  expect Scan(player.tab).look_at(beside_fish) == :lit
+  expect Scan(player.tab).look_at(-beside_fish) != :lit
 }
 
 test "Show lit tiles goes to the middle of them" {
@@ -137,7 +138,7 @@ test "Show lit tiles goes to the middle of them" {
   player.tab.click("Show lit tiles")
   player.arrive_at(19)
   expect player.lit_tiles(29).has(20)
-  expect look_at(player.tab, Point { x: 0.1, y: 0.1 }) == :other
+  expect Scan(player.tab).look_at(Point { x: 0.1, y: 0.1 }) == :other
 }
 
 test "the sound stays off after a reload" {
@@ -149,8 +150,8 @@ test "the sound stays off after a reload" {
 }
 
 test "a tile's pad has its answer written on it" {
-  (fish, strokes) = each((1, 1), (9, 3))
+  (fish, steps) = each((1, "1"), (9, "2"))
   player = Player(:pool, fish)
   player.click(0)
-  expect player.strokes_in_middle(0.1) == strokes
+  expect digits_on(Scan(player.tab), plane.origin, 0.2, pad_ink) == steps
 }

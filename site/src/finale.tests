@@ -1,6 +1,7 @@
 import test_tabs { wait }
 import ./geometry/plane { origin }
-import ./playing { Player }
+import ./numerals { bead_ink, digits_on }
+import ./playing { Player, Scan }
 
 with test_tabs
 
@@ -64,9 +65,9 @@ test "for someone who prefers stillness, the view goes straight to the fish" {
 }
 
 test "a bead on the route has the steps that are left written on it" {
-  (fish, strokes) = each((1, 1), (9, 3))
+  (fish, steps) = each((1, "1"), (9, "2"))
   player = Player(:pool, fish)
   player.click(4)
   player.click(fish)
-  expect player.strokes_in_middle(0.07) == strokes
+  expect digits_on(Scan(player.tab), origin, 0.11, bead_ink) == steps
 }

@@ -1,5 +1,6 @@
 import test_tabs { css, open_blank_tab, open_tab, wait }
 import ./playing { Player }
+import ./stand_ins { come_back }
 
 with test_tabs
 
@@ -38,7 +39,7 @@ test "Escape keeps a hunt that's half done" {
   player.tab.click("Marsh")
   expect player.dialog() == "Let this fish go?"
   player.tab.press("escape")
-  expect player.dialog() == "" and player.clues() == ["3 Warm at tile 1 56 left"]
+  expect player.dialog() is none and player.clues() == ["3 Warm at tile 1 56 left"]
   expect player.headline() == "56 tiles could hide it" and player.lit_tiles(85).size == 56
 }
 
@@ -123,18 +124,10 @@ test "a link opens at once if there's nothing to lose" {
   expect player.news() == "The fish is 4 steps from tile 1."
 }
 
-// Back may bring a page out of the browser's cache, with whatever it had in memory. It then hears
-// of what later pages in its tab have saved. A test's browser has no such cache, so this stands in.
-fn come_back_to(player: Player, save: Str) {
-  player.tab.store(:tab, "hunt", save)
-  player.tab.fire_event(css(if player.dialog() == "" { "main" } else { "dialog" }), "storage")
-  wait(100ms)
-}
-
 test "a page that Back restores has the clues that were found since it was left" {
   player = Player(:pool, 9)
   player.click(0)
-  come_back_to(player, `{"puzzle":{"water":"pool","number":37},"asked":[0,1,11]}`)
+  come_back(player, "hunt", `{"puzzle":{"water":"pool","number":37},"asked":[0,1,11]}`)
   player.click(8)
   player.tab.reload()
   expect player.clues() == [
@@ -148,7 +141,7 @@ test "a page that Back restores has the clues that were found since it was left"
 test "a page that Back restores keeps a later hunt, even one in a smaller pond" {
   var player = Player(:lake, 700, asked: [701, 700])
   player.go_to_clue(0, 701)
-  come_back_to(player, `{"puzzle":{"water":"pool","number":37},"asked":[0]}`)
+  come_back(player, "hunt", `{"puzzle":{"water":"pool","number":37},"asked":[0]}`)
   player.tab.click("Keep looking")
   expect player.clues() == ["2 Hot at tile 1 21 left"] and player.middle() == 0
   player.tab.press("right")
@@ -170,18 +163,18 @@ test "a page that Back restores drops a question that was about the hunt as it w
   player.tab.visit("/")
   player.tab.click("Marsh")
   expect player.dialog() == "Let this fish go?"
-  come_back_to(player, save)
-  expect player.dialog() == "" and player.headline() == headline
+  come_back(player, "hunt", save)
+  expect player.dialog() is none and player.headline() == headline
 }
 
 test "a page that Back restores asks afresh if its link would replace the later hunt" {
   player = Player.at(:pool, "/?pond=pool&fish=7")
   player.click(0)
   player.tab.click("Marsh")
-  come_back_to(player, `{"puzzle":{"water":"lake","number":7},"asked":[0]}`)
+  come_back(player, "hunt", `{"puzzle":{"water":"lake","number":7},"asked":[0]}`)
   expect player.tab.has_text(css("dialog"), "This link is for another fish.")
   player.tab.click("Hide a new fish")
-  expect player.headline() == "85 tiles could hide it" and player.dialog() == ""
+  expect player.headline() == "85 tiles could hide it" and player.dialog() is none
 }
 
 test "clues that couldn't be saved outlast news from another tab" {
@@ -218,7 +211,7 @@ test "a broken link leaves the tab's hunt alone, and its notice goes with the ne
   player = Player.at(:pool, "/?pond=pool&fish=7")
   player.click(0)
   player.tab.visit("/?pond=lake&fish=7.")
-  expect player.tab.is_visible(broken_notice) and player.tab.count(css("dialog")) == 0
+  expect player.tab.is_visible(broken_notice) and player.dialog() is none
   expect player.clues() == ["3 Warm at tile 1 56 left"]
   expect player.headline() == "56 tiles could hide it"
 
@@ -269,7 +262,8 @@ test "every link either opens its fish or says that it's broken, and a broken on
   // One hunt is half done, and the other is over, which a good link would replace without asking.
   asked = each("[0]", "[0,9]")
   save = `{"puzzle":{"water":"pool","number":37},"asked":` + asked + "}"
-  tab = open_blank_tab()
+  player = Player.at(:pond, "/")
+  tab = player.tab
   for pond_way, pond_part in pond_parts {
     for fish_way, fish_part in fish_parts {
       tab.store(:tab, "hunt", save, is_heard: false)
@@ -282,8 +276,8 @@ test "every link either opens its fish or says that it's broken, and a broken on
         if asked == "[0]" { tab.click("Hide a new fish") }
         expect tab.stored(:tab, "hunt") == `{"puzzle":{"water":"pool","number":7},"asked":[]}`
       } else {
-        expect tab.count(css("dialog")) == 0 and tab.stored(:tab, "hunt") == save
-        expect tab.texts(css(".clue")).first() == "2 Hot at tile 1 21 left"
+        expect player.dialog() is none and tab.stored(:tab, "hunt") == save
+        expect player.clues().first() == "2 Hot at tile 1 21 left"
       }
     }
   }

@@ -5,6 +5,7 @@ import ./geometry/plane { Point }
 import ./playing { Scan }
 
 pub const pad_ink = TestColor { r: 26, g: 16, b: 48 }
+pub const bead_ink = TestColor { r: 58, g: 37, b: 0 }
 
 const shape_width = 5
 const shape_height = 7

@@ -1,10 +1,10 @@
 // Reads the canvas back, tile by tile and all the way round the rim, in each kind of pond.
 import json
 import math { tau }
-import test_tabs { TestColor, css, wait }
+import test_tabs { css, wait }
 import ./geometry/plane { Point }
 import ./geometry/waters { Water }
-import ./numerals { digits_on, pad_ink }
+import ./numerals { bead_ink, digits_on, pad_ink }
 import ./playing { Look, Player, Scan }
 import ./round { Progress }
 import ./rules/distance { steps_from }
@@ -176,8 +176,6 @@ fn is_stream_between(scan: Scan, start: Point, end: Point) -> Bool {
 // From the lake's last tile, these are 1 to 12 steps away, which is as far as any pond goes.
 const last_tile = 1624
 const ever_further: List<Tile> = [616, 231, 84, 28, 7, 0, 2, 12, 40, 114, 308, 816]
-
-const bead_ink = TestColor { r: 58, g: 37, b: 0 }
 
 test "every answer from 1 to 12 is written on its own tile's pad" {
   set_time_limit(120s)

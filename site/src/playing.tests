@@ -12,29 +12,7 @@ import ./rules/pond { Tile }
 
 pub fn pond() -> Text { css("#pond") }
 
-pub fn in_pixels(tab: BrowserTab, point: Point) -> Point {
-  width = tab.bounding_box(pond()).width
-  point * Dial { width }.radius() + width / 2.0
-}
-
-pub fn point_at(tab: BrowserTab, point: Point) {
-  pixels = in_pixels(tab, point)
-  tab.point_at(pond(), pixels.x, pixels.y)
-}
-
-// The pause before letting go keeps the drag from being a flick.
-pub fn drag(tab: BrowserTab, start: Point, end: Point) {
-  point_at(tab, start)
-  tab.pointer_down()
-  point_at(tab, end)
-  wait(300ms)
-  tab.pointer_up()
-  wait(50ms)
-}
-
 pub type Look = lit | dark | moss | other
-
-pub fn look_at(tab: BrowserTab, point: Point) -> Look { Scan(tab).look_at(point) }
 
 // This measures the canvas once, for a test that reads many of its pixels.
 pub data Scan { tab: BrowserTab, dial: Dial }
@@ -43,8 +21,10 @@ pub fn Scan.new(tab: BrowserTab) -> Scan {
   Scan { tab, dial: Dial { width: tab.bounding_box(pond()).width } }
 }
 
+pub fn Scan.in_pixels(self, point: Point) -> Point { point * @dial.radius() + @dial.width / 2.0 }
+
 pub fn Scan.color_at(self, point: Point) -> TestColor {
-  pixels = point * @dial.radius() + @dial.width / 2.0
+  pixels = @in_pixels(point)
   @tab.color_at(pond(), pixels.x, pixels.y)
 }
 
@@ -127,30 +107,72 @@ pub fn Player.on_tile(self, tile: Tile, point: Point) -> Point {
   @camera.lens.after(@tiling.frames[tile]).apply(point)
 }
 
-pub fn Player.hover(self, tile: Tile) { point_at(@tab, @sees(tile)) }
+// Pixels from the canvas's corner.
+fn Player.in_pixels(self, point: Point) -> Point { Scan(@tab).in_pixels(point) }
+
+pub fn Player.point_at(self, point: Point) {
+  pixels = @in_pixels(point)
+  @tab.point_at(pond(), pixels.x, pixels.y)
+}
+
+pub fn Player.hover(self, tile: Tile) { @point_at(@sees(tile)) }
+
+// Begins a press, which lasts until `lift`. Each finger that's down needs a number of its own.
+pub fn Player.put_down(self, tool: Tool, point: Point, finger: Int = 1) {
+  @put_down_on(pond(), tool, @in_pixels(point), finger: finger)
+}
+
+fn Player.put_down_on(self, target: Str, tool: Tool, pixels: Point, finger: Int = 1) {
+  if tool == :finger {
+    @tab.finger_down(target, pixels.x, pixels.y, finger: finger)
+  } else {
+    @tab.point_at(target, pixels.x, pixels.y)
+    @tab.pointer_down()
+  }
+}
+
+pub fn Player.lift(self, tool: Tool, finger: Int = 1) {
+  if tool == :finger { @tab.finger_up(finger: finger) } else { @tab.pointer_up() }
+}
+
+// Clicks or taps a point of the disk.
+pub fn Player.press(self, tool: Tool, point: Point) {
+  @put_down(tool, point)
+  @lift(tool)
+}
+
+// Clicks or taps whatever is at a spot, which may be a dialog or its backdrop.
+pub fn Player.press_spot(self, tool: Tool, spot: Point) {
+  top = css(if @dialog() is none { "html" } else { "dialog" })
+  box = @tab.bounding_box(top)
+  @put_down_on(top, tool, spot - Point { x: box.x, y: box.y })
+  @lift(tool)
+}
 
 pub fn Player.click(self, tile: Tile) {
-  @hover(tile)
-  @tab.pointer_down()
-  @tab.pointer_up()
+  @press(:mouse, @sees(tile))
   wait(50ms)
 }
 
+// The pause before letting go keeps the drag from being a flick.
 pub fn Player.drag(edit self, start: Point, end: Point) {
-  drag(@tab, start, end)
+  @put_down(:mouse, start)
+  @point_at(end)
+  wait(300ms)
+  @lift(:mouse)
+  wait(50ms)
   @camera.drag(@tiling, start, end)
 }
 
 // Throws the water from the middle toward `end`. The test's own camera doesn't follow this.
 pub fn Player.flick(self, end: Point) {
-  point_at(@tab, plane.origin)
-  @tab.pointer_down()
+  @put_down(:mouse, plane.origin)
   for move in 1..=4 {
     wait(16ms)
-    point_at(@tab, end * (F64(move) / 4.0))
+    @point_at(end * (F64(move) / 4.0))
   }
 
-  @tab.pointer_up()
+  @lift(:mouse)
 }
 
 // Waits for the page to glide to a tile.
@@ -169,12 +191,13 @@ pub fn Player.go_to_clue(edit self, row: Int, tile: Tile) {
 
 // This looks a little to one side of the center, where a number may be.
 pub fn Player.look_at(self, tile: Tile) -> Look {
-  look_at(@tab, @on_tile(tile, plane.outward(0.31, 0.45)))
+  Scan(@tab).look_at(@on_tile(tile, plane.outward(0.31, 0.45)))
 }
 
 // The routes cross the middle tile, so this goes by most of the points around its center.
 pub fn Player.is_middle_lit(self) -> Bool {
-  List.filled_by(7, at => look_at(@tab, plane.outward(0.31, F64(at)))).count(it => it == :lit) >= 4
+  List.filled_by(7, at => Scan(@tab).look_at(plane.outward(0.31, F64(at)))).count(it => it == :lit)
+    >= 4
 }
 
 // The tiles that are drawn lit, of the first `count`.
@@ -189,10 +212,7 @@ pub fn Player.news(self) -> Text { @tab.texts(css(".standing p")).join(" ") }
 pub fn Player.clues(self) -> List<Text> { @tab.texts(css(".clue")) }
 
 // Lines and pads are pale or warm, so they have far more red in them than the water does.
-pub fn Player.is_marked(self, seen: Point) -> Bool {
-  pixels = in_pixels(@tab, seen)
-  @tab.color_at(pond(), pixels.x, pixels.y).r > 90
-}
+pub fn Player.is_marked(self, seen: Point) -> Bool { Scan(@tab).color_at(seen).r > 90 }
 
 pub fn Player.is_line_between(self, start: Tile, end: Tile) -> Bool {
   @is_marked(plane.between(@sees(start), @sees(end), 0.4))
@@ -206,7 +226,7 @@ pub fn Player.is_outlined(self, tile: Tile) -> Bool {
 // The fish circles its tile, so this looks all the way round.
 pub fn Player.shows_fish(self, tile: Tile) -> Bool {
   List.filled_by(8, at => plane.outward(0.29, F64(at) * 0.785)).any(point => {
-    pixels = in_pixels(@tab, @on_tile(tile, point))
+    pixels = @in_pixels(@on_tile(tile, point))
     color = @tab.color_at(css("#surface"), pixels.x, pixels.y)
     color.r > 240 and color.b < 150 and color.a > 240
   })
@@ -231,17 +251,6 @@ pub fn Player.passes_through(self, time: Duration) -> List<Tile> {
   passed
 }
 
-// How many strokes of dark ink a line down the middle of the disk crosses, within `reach` of the
-// center. That's one for the digit 1, and three for a 2.
-pub fn Player.strokes_in_middle(self, reach: F64) -> Int {
-  inked = List.filled_by(25, at => {
-    pixels = in_pixels(@tab, Point { y: reach * (F64(at) / 12.0 - 1.0) })
-    @tab.color_at(pond(), pixels.x, pixels.y).r < 120
-  })
-
-  List.filled_by(24, at => inked[at + 1] and not inked[at]).count(is_start => is_start)
-}
-
 // The purse, the fish caught and the best.
 pub fn Player.figures(self) -> Text { @tab.texts(css(".purse dd")).join(" ") }
 
@@ -260,19 +269,8 @@ pub fn Player.middle_of(self, target: Str) -> Point {
   Point { x: box.x + box.width / 2.0, y: box.y + box.height / 2.0 }
 }
 
-// Clicks or taps whatever is at a spot.
-pub fn Player.press(self, tool: Tool, spot: Point) {
-  top = css(if @tab.count(css("dialog")) > 0 { "dialog" } else { "html" })
-  box = @tab.bounding_box(top)
-  if tool == :finger {
-    @tab.finger_down(top, spot.x - box.x, spot.y - box.y)
-    @tab.finger_up()
-  } else {
-    @tab.point_at(top, spot.x - box.x, spot.y - box.y)
-    @tab.pointer_down()
-    @tab.pointer_up()
-  }
+// The title of the dialog that's open. It's none only if there's no dialog, with a title or
+// without.
+pub fn Player.dialog(self) -> Text? {
+  if @tab.count(css("dialog")) == 0 { none } else { @tab.texts(css("dialog h2")).join("") }
 }
-
-// The title of the dialog that's open, if one is.
-pub fn Player.dialog(self) -> Text { @tab.texts(css("dialog h2")).join("") }

@@ -1,15 +1,13 @@
 import test_tabs { css, wait }
 import ./geometry/dial { Tool }
-import ./playing { Player, in_pixels, point_at, pond, tab_for }
+import ./playing { Player, pond, tab_for }
 
 with test_tabs
 
 test "a click on the bank says so, and costs nothing" {
   var player = Player(:pool, 9)
   player.drag(Point { x: 0.8 }, Point { x: -0.5 })
-  point_at(player.tab, Point { x: 0.7 })
-  player.tab.pointer_down()
-  player.tab.pointer_up()
+  player.press(:mouse, Point { x: 0.7 })
   expect player.tab.is_visible("That's the bank. The fish stays in the water.")
   expect player.clues().is_empty()
 }
@@ -17,9 +15,7 @@ test "a click on the bank says so, and costs nothing" {
 test "a tap on a lamp goes to the tile that it points to" {
   var player = Player(:lake, 700)
   player.click(0)
-  point_at(player.tab, player.sees(1200) * (1.02 / player.sees(1200).length()))
-  player.tab.pointer_down()
-  player.tab.pointer_up()
+  player.press(:mouse, player.sees(1200) * (1.02 / player.sees(1200).length()))
   wait(2s)
   expect player.middle() == 1200 and player.clues().size == 1
 }
@@ -45,14 +41,12 @@ test "a flick coasts, and the press that stops it asks nothing" {
 
 test "two fingers ask nothing, and one that's on a small tile only brings it closer" {
   player = Player(:pond, 9)
-  player.tab.finger_down(pond(), 300.0, 300.0)
-  player.tab.finger_down(pond(), 450.0, 400.0, finger: 2)
-  player.tab.finger_up()
-  player.tab.finger_up(finger: 2)
+  player.put_down(:finger, Point { x: -0.22, y: -0.22 })
+  player.put_down(:finger, Point { x: 0.21, y: 0.07 }, finger: 2)
+  player.lift(:finger)
+  player.lift(:finger, finger: 2)
 
-  small = in_pixels(player.tab, player.sees(100))
-  player.tab.finger_down(pond(), small.x, small.y)
-  player.tab.finger_up()
+  player.press(:finger, player.sees(100))
   wait(2s)
   expect player.clues().is_empty() and player.middle() == 100
 }
@@ -64,10 +58,9 @@ test "a double tap on a small tile asks nothing, even for someone who prefers st
   player.tab.resize(390, 800)
   player.tab.set_reduced_motion(true)
   wait(100ms)
-  small = in_pixels(player.tab, Point { x: 0.417, y: -0.7 })
+  small = Point { x: 0.417, y: -0.7 }
   for _ in 0..2 {
-    player.tab.finger_down(pond(), small.x, small.y)
-    player.tab.finger_up()
+    player.press(:finger, small)
     wait(150ms)
   }
 
@@ -75,8 +68,7 @@ test "a double tap on a small tile asks nothing, even for someone who prefers st
 
   // A tap in the same place a little later is meant.
   wait(1s)
-  player.tab.finger_down(pond(), small.x, small.y)
-  player.tab.finger_up()
+  player.press(:finger, small)
   expect player.clues().size == 1
 }
 
@@ -91,12 +83,12 @@ test "a tap asks nothing while the browser has taken the canvases away" {
   wait(3s)
   spot = player.middle_of(pond()) + Point { x: 83.0 }
   tell_canvases(player, "contextlost")
-  player.press(:finger, spot)
+  player.press_spot(:finger, spot)
   expect player.clues() == ["3 Warm at tile 1 paid 56 left"] and player.figures() == "11 0 0"
 
   tell_canvases(player, "contextrestored")
   wait(1s)
-  player.press(:finger, spot)
+  player.press_spot(:finger, spot)
   expect player.clues()[1] == "4 Mild at tile 2 paid 29 left" and player.figures() == "10 0 0"
 }
 
@@ -110,18 +102,12 @@ test "a press asks just when both canvases are there as it lands and as it lifts
   for canvas in [pond(), css("#surface")] {
     for lost_at in 0..3 {
       for back_at in lost_at..3 {
-        spot = in_pixels(player.tab, player.sees(asked))
         for moment in 0..3 {
           if moment == lost_at { player.tab.fire_event(canvas, "contextlost") }
           if moment == back_at { player.tab.fire_event(canvas, "contextrestored") }
-          match (moment, tool) {
-            (0, :finger) => player.tab.finger_down(pond(), spot.x, spot.y)
-            (1, :finger) => player.tab.finger_up()
-            (0, :mouse) => {
-              player.hover(asked)
-              player.tab.pointer_down()
-            }
-            (1, :mouse) => player.tab.pointer_up()
+          match moment {
+            0 => player.put_down(tool, player.sees(asked))
+            1 => player.lift(tool)
             else => wait(1s)
           }
         }

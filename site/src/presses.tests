@@ -3,14 +3,14 @@ import random
 import test_tabs { css, wait }
 import ./geometry/dial { Tool }
 import ./geometry/plane { Point }
-import ./playing { Player, in_pixels, pond, tab_for }
+import ./playing { Player, pond, tab_for }
 
 with test_tabs
 
 fn Player.press_twice(self, tool: Tool, spot: Point) {
-  @press(tool, spot)
+  @press_spot(tool, spot)
   wait(200ms)
-  @press(tool, spot)
+  @press_spot(tool, spot)
   wait(50ms)
 }
 
@@ -25,11 +25,11 @@ test "a double click on Keep my run doesn't spend the last question, and a later
   player.tab.click("New run")
   spot = player.middle_of("Keep my run")
   player.press_twice(:mouse, spot)
-  expect player.dialog() == "" and player.figures() == "1 0 0" and player.clues().size == 11
+  expect player.dialog() is none and player.figures() == "1 0 0" and player.clues().size == 11
   expect player.headline() == "5 tiles could hide it"
 
   wait(1s)
-  player.press(:mouse, spot)
+  player.press_spot(:mouse, spot)
   expect player.clues()[11].contains(" at tile 2 ") and player.headline() == "The fish got away"
 }
 
@@ -39,7 +39,7 @@ test "a double tap on Keep my run asks nothing" {
   player.tab.visit("/?run=8")
   player.press_twice(:finger, player.middle_of("Keep my run"))
   expect player.run_name().starts_with("Run 7 ") and player.figures() == "11 0 0"
-  expect player.clues() == ["3 Warm at tile 1 paid 56 left"] and player.dialog() == ""
+  expect player.clues() == ["3 Warm at tile 1 paid 56 left"] and player.dialog() is none
 }
 
 test "a double click on a yes asks nothing in the run that it starts" {
@@ -57,7 +57,7 @@ test "a double click beside the help only closes it" {
   player.tab.click("How to play")
   expect player.dialog() == "How to play"
   player.press_twice(:mouse, player.middle_of(pond()) - Point { x: 200.0 })
-  expect player.dialog() == "" and player.clues().is_empty() and player.figures() == "12 0 0"
+  expect player.dialog() is none and player.clues().is_empty() and player.figures() == "12 0 0"
 }
 
 test "a double click on Back to the pond only closes the help" {
@@ -66,7 +66,7 @@ test "a double click on Back to the pond only closes the help" {
   player.tab.click("How to play")
   player.tab.hover("Back to the pond")
   player.press_twice(:mouse, player.middle_of("Back to the pond"))
-  expect player.dialog() == "" and player.clues().is_empty() and player.figures() == "12 0 0"
+  expect player.dialog() is none and player.clues().is_empty() and player.figures() == "12 0 0"
 }
 
 test "a double click on Keep looking asks nothing in a single hunt" {
@@ -74,7 +74,7 @@ test "a double click on Keep looking asks nothing in a single hunt" {
   player.click(0)
   player.tab.visit("/?pond=pond&fish=7")
   player.press_twice(:mouse, player.middle_of("Keep looking"))
-  expect player.clues() == ["3 Warm at tile 1 56 left"] and player.dialog() == ""
+  expect player.clues() == ["3 Warm at tile 1 56 left"] and player.dialog() is none
 }
 
 test "a triple tap on a yes doesn't answer the question that follows it" {
@@ -87,7 +87,7 @@ test "a triple tap on a yes doesn't answer the question that follows it" {
   other.click(0)
   spot = player.middle_of("Start run 8")
   for _ in 0..3 {
-    player.press(:finger, spot)
+    player.press_spot(:finger, spot)
     wait(400ms)
   }
 
@@ -111,12 +111,12 @@ fn Player.state(self) -> List<Text?> {
 // The first press opens or closes a dialog. A hand drifts a little between presses.
 fn Player.expect_one_press_to_count(self, tool: Tool, spot: Point, gaps: [Duration]) {
   before = @dialog()
-  @press(tool, spot)
+  @press_spot(tool, spot)
   expect @dialog() != before
   after_one = @state()
   for at, gap in gaps {
     wait(gap)
-    @press(tool, spot + plane.polar(4.0, F64(at)))
+    @press_spot(tool, spot + plane.polar(4.0, F64(at)))
     expect (spot, @state()) == (spot, after_one)
   }
 
@@ -197,14 +197,14 @@ test "a pinch with a finger on the panel asks nothing, and a slow press by itsel
   for (first_down, first_up) in [(0, 0), (1, 0), (0, 1), (1, 1)] {
     for at in [first_down, 1 - first_down] { player.rest_finger_on(targets[at], at + 1) }
     player.slide_finger_down(targets[1], 2)
-    for at in [first_up, 1 - first_up] { player.tab.finger_up(finger: at + 1) }
+    for at in [first_up, 1 - first_up] { player.lift(:finger, finger: at + 1) }
     wait(1s)
     expect player.clues().is_empty() and player.figures() == "12 0 0"
   }
 
   player.rest_finger_on(pond(), 1)
   wait(2500ms)
-  player.tab.finger_up()
+  player.lift(:finger)
   expect player.clues() == ["3 Warm at tile 1 paid 56 left"] and player.figures() == "11 0 0"
 }
 
@@ -225,15 +225,14 @@ test "a touch on the pond asks just when no other finger was on the page during 
   while asked < 4 or spared < 12 {
     finger = generator.between(1, 3)
     if down.has(finger) {
-      player.tab.finger_up(finger: finger)
+      player.lift(:finger, finger: finger)
       down.swap_remove(finger)
       if finger == 1 and is_alone { asked += 1 } else if finger == 1 { spared += 1 }
     } else {
       is_alone = down.is_empty()
       down.add(finger)
       if finger == 1 {
-        spot = in_pixels(player.tab, player.sees(asked))
-        player.tab.finger_down(pond(), spot.x, spot.y)
+        player.put_down(:finger, player.sees(asked))
       } else {
         place = places[generator.below(places.size)]
         player.rest_finger_on(place, finger, across: 0.9)

@@ -2,9 +2,9 @@
 // If one of these tests fails, their fish have moved, so mend the code and not the numbers.
 import codec
 import sha256
-import test_tabs { css, open_blank_tab, open_tab, wait }
+import test_tabs { css, open_blank_tab }
 import ./geometry/plane { Point }
-import ./playing { point_at }
+import ./playing { Player }
 
 fn fish_of(water: Water) -> List<Tile> {
   pond = water.tiling().pond
@@ -43,17 +43,16 @@ test numbering_of {
 
 // The page does its own arithmetic, in JavaScript, so this looks there too.
 test "a known link hides its fish in a known place" with test_tabs {
-  (link, place, name) = each(
-    ("/?pond=pool&fish=42", Point { x: 0.31, y: -0.389 }, "tile 8"),
-    ("/?pond=pond&fish=42", Point { x: -0.752, y: 0.242 }, "tile 20"),
-    ("/?pond=marsh&fish=42", Point { x: 0.072, y: 0.94 }, "tile 37"),
-    ("/?pond=lake&fish=42", Point { x: -0.034, y: 0.971 }, "tile 137"),
+  (link, water, place, name) = each<(Text, Water, Point, Text)>(
+    ("/?pond=pool&fish=42", :pool, Point { x: 0.31, y: -0.389 }, "tile 8"),
+    ("/?pond=pond&fish=42", :pond, Point { x: -0.752, y: 0.242 }, "tile 20"),
+    ("/?pond=marsh&fish=42", :marsh, Point { x: 0.072, y: 0.94 }, "tile 37"),
+    ("/?pond=lake&fish=42", :lake, Point { x: -0.034, y: 0.971 }, "tile 137"),
   )
-  tab = open_tab(link)
-  wait(100ms)
-  point_at(tab, place)
-  tab.press("a")
-  expect tab.texts(css(".standing p")) == ["It was under {name}."]
+  player = Player.at(water, link)
+  player.point_at(place)
+  player.tab.press("a")
+  expect player.tab.texts(css(".standing p")) == ["It was under {name}."]
 }
 
 test "a hunt and a score that the first version saved still read the same" with test_tabs {

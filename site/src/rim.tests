@@ -1,9 +1,10 @@
 // The clues on the rim, as they're painted and as they're tapped.
 import math { tau }
 import test_tabs { wait }
+import ./geometry/dial { Tool }
 import ./geometry/plane { Point }
 import ./numerals { digits_on, pad_ink }
-import ./playing { Player, Scan, in_pixels, point_at, pond }
+import ./playing { Player, Scan }
 
 with test_tabs
 
@@ -57,17 +58,8 @@ test "a click or a tap on each of them goes to its own tile, and asks nothing" {
   set_time_limit(120s)
   player = open_pile(each(windows))
   for at, (tile, _) in piled {
-    for is_finger in [false, true] {
-      if is_finger {
-        pixels = in_pixels(player.tab, place_of(player, at))
-        player.tab.finger_down(pond(), pixels.x, pixels.y)
-        player.tab.finger_up()
-      } else {
-        point_at(player.tab, place_of(player, at))
-        player.tab.pointer_down()
-        player.tab.pointer_up()
-      }
-
+    for tool in Tool.all {
+      player.press(tool, place_of(player, at))
       wait(1s)
       expect player.middle() == tile and player.clues().size == 3
 

@@ -48,7 +48,7 @@ test "another run's link needs a yes, and a number that's been tried is practice
   player.tab.click("Keep my run")
   expect player.clues().size == 1 and player.figures() == "11 0 0"
   player.tab.reload()
-  expect player.tab.count(css("dialog")) == 0 and player.figures() == "11 0 0"
+  expect player.dialog() is none and player.figures() == "11 0 0"
 
   player.tab.visit("/?run=8")
   player.tab.click("Start run 8")
@@ -63,7 +63,7 @@ test "another run's link needs a yes, and a number that's been tried is practice
 test "the kept run's own link shows it as it stands" {
   Player.at(:pool, "/?run=7").click(0)
   player = Player.at(:pool, "/?run=7")
-  expect player.tab.count(css("dialog")) == 0 and player.figures() == "11 0 0"
+  expect player.dialog() is none and player.figures() == "11 0 0"
   expect player.run_name() == "Run 7 Fish 1, in the pool" and player.clues().size == 1
 }
 
@@ -74,7 +74,7 @@ test "a broken link leaves the run as it was" {
   for query in ["run=7.", "run=-1", "run=1000000", "run=8&pond=lake&fish=7", "run", "run=8&fish"] {
     player.tab.visit("/?{query}")
     expect player.tab.is_visible("This link is broken, so its fish wasn't opened.")
-    expect player.tab.count(css("dialog")) == 0 and player.tab.address() == "/?{query}"
+    expect player.dialog() is none and player.tab.address() == "/?{query}"
     expect player.figures() == "11 0 0" and player.tab.stored(:local, "runs") == before
   }
 }
@@ -140,7 +140,7 @@ test "a pond or a fish's link acts on the tab's own hunt, while the run waits" {
   // The tab's own hunt now has no clues to lose, whatever the run has.
   player.tab.click("Back to the run")
   player.tab.visit("/?pond=pond&fish=1")
-  expect player.headline() == "232 tiles could hide it" and player.tab.count(css("dialog")) == 0
+  expect player.headline() == "232 tiles could hide it" and player.dialog() is none
   player.tab.click("Back to the run")
   expect player.headline() == "56 tiles could hide it" and player.figures() == "11 0 0"
 }
@@ -160,7 +160,7 @@ test "choosing a pond in a run asks just when the tab's own hunt is half done" {
     player.tab.click("Keep looking")
     expect player.clues() == ["6 Cool at tile 1 1,008 left"]
   } else {
-    expect player.dialog() == "" and player.headline() == "441 tiles could hide it"
+    expect player.dialog() is none and player.headline() == "441 tiles could hide it"
   }
 }
 
@@ -181,7 +181,7 @@ test "a button only replaces a run that has a question after a yes" {
   second = player.run_name()
   expect player.figures() == "12 0 0" and not second.starts_with("Run 7 ")
   player.tab.click("New run")
-  expect player.tab.count(css("dialog")) == 0 and player.run_name() != second
+  expect player.dialog() is none and player.run_name() != second
 }
 
 test "a damaged run isn't shown, and another can be started" {

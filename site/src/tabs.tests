@@ -1,10 +1,10 @@
 // Several tabs share the run, and the browser may not always save it. The code counts tiles from 0,
 // and the page from 1.
-import json
-import test_tabs { css, wait }
+import test_tabs { wait }
 import ./ledger { Ledger }
 import ./playing { Player }
 import ./runbook { Runbook }
+import ./stand_ins { come_back, save_unheard }
 
 with test_tabs
 
@@ -46,12 +46,12 @@ test "a reload shows the run that another tab has started, and doesn't bring bac
   expect [first, second].all(player => player.run_name().starts_with("Run 8 "))
 }
 
-// The page doesn't hear of this, as it wouldn't if its tab were frozen.
+// Another tab starts this run and asks one tile.
 fn ask_unheard(player: Player, number: Int, tile: Int) {
   var book = Runbook(), next = Ledger(number, false)
   next.enter(tile, false, false)
   expect book.open(number, none) and book.record(Ledger(number, false), next)
-  player.tab.store(:local, "runs", json.encode(book), is_heard: false)
+  save_unheard(player, book)
 }
 
 test "a tab that has fallen behind catches up, and asks nothing at a price that's out of date" {
@@ -78,9 +78,9 @@ test "a yes doesn't give up a run that was started while it was being asked for"
   player.click(0)
   player.tab.visit("/?run=8")
   ask_unheard(player, 9, 0)
-  expect player.tab.is_visible("Give up run 7?")
+  expect player.dialog() == "Give up run 7?"
   player.tab.click("Start run 8")
-  expect player.tab.is_visible("Give up run 9?")
+  expect player.dialog() == "Give up run 9?"
   player.tab.click("Keep my run")
   expect player.run_name().starts_with("Run 9 ") and player.figures() == "11 0 0"
 }
@@ -142,15 +142,12 @@ test "a first run that can't be saved isn't started, and can be once there's roo
   expect player.clues().size == 1 + Int(is_started_elsewhere)
 }
 
-// As in game.tests, this stands in for the browser's cache.
 test "a page that Back restores shows whichever a later page chose, unless its link says" {
   player = Player.at(:pool, "/?run=7")
-  player.tab.store(:tab, "shows_run", "false")
-  player.tab.fire_event(css("main"), "storage")
+  come_back(player, "shows_run", "false")
   expect player.figures() == "" and player.headline() == "232 tiles could hide it"
 
   player.tab.visit("/?pond=lake&fish=7")
-  player.tab.store(:tab, "shows_run", "true")
-  player.tab.fire_event(css("main"), "storage")
+  come_back(player, "shows_run", "true")
   expect player.figures() == "" and player.headline() == "1,625 tiles could hide it"
 }

@@ -1,11 +1,11 @@
 // The code counts tiles from 0, and the page from 1. Unless a test has a clock of its own, it
 // starts at 09:00 UTC on 1 March 2027.
 import clock { FakeClock }
-import json
 import test_tabs { css, open_blank_tab, wait }
 import time
 import ./playing { Player, pond }
 import ./runbook { Runbook }
+import ./stand_ins { save_unheard }
 
 with test_tabs
 
@@ -22,8 +22,6 @@ fn Player.title(self) -> Text { @tab.texts(css(".purse b")).join("") }
 
 // A run's first fish is in the pool.
 fn Player.press_today(edit self) { @go_to_pond(:pool, button) }
-
-fn Player.is_asked_for_yes(self) -> Bool { @tab.count(css("dialog")) > 0 }
 
 // A hidden tab draws no frames, which would make a long wait slow.
 fn Player.wait_hidden(self, time: Duration) {
@@ -114,7 +112,7 @@ test "the button needs a yes to replace a run that's under way, and reads the da
   expect player.title() == "" and player.tab.stored(:local, "runs") == before
 
   player.tab.click(button)
-  expect player.tab.is_visible("Give up run 7?")
+  expect player.dialog() == "Give up run 7?"
   wait(2m)
   player.tab.click("Start today's run")
   expect player.title() == "Today's run 270302" and player.figures() == "12 0 0"
@@ -142,7 +140,7 @@ test "midnight changes a run's name within a minute, and nothing else"
   wait(110s)
   expect player.title() == "Today's run 270301"
   wait(65s)
-  expect player.title() == "Run 270301" and not player.is_asked_for_yes()
+  expect player.title() == "Run 270301" and player.dialog() is none
   expect player.tab.stored(:local, "runs") == saved and player.clues() == clues
   expect player.tab.bounding_box(pond()) == water
 }
@@ -233,7 +231,7 @@ test "an earlier day's run that's under way only gives way after a yes"
       player.tab.click("Back to the run")
     }
 
-    expect player.tab.is_visible("Give up run 270301?")
+    expect player.dialog() == "Give up run 270301?"
     expect player.title() == "Run 270301" and player.figures() == "11 0 0"
     player.tab.click(answer)
   }
@@ -264,7 +262,7 @@ test "a run that's started before its day is called today's on that day, and sta
   player.press_today()
   wait(24h)
   player.reload()
-  expect player.title() == "Run 270302" and not player.is_asked_for_yes()
+  expect player.title() == "Run 270302" and player.dialog() is none
 }
 
 test "a tab that shows its own hunt keeps it overnight, and leaves the run alone"
@@ -288,7 +286,7 @@ test "a tab that has fallen behind doesn't put today's run in place of an ordina
   wait(3m)
   var book = Runbook()
   expect book.open(7, none)
-  player.tab.store(:local, "runs", json.encode(book), is_heard: false)
+  save_unheard(player, book)
   player.tab.click("Back to the run")
   expect player.title() == "Run 7"
 }

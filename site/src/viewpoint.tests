@@ -21,9 +21,9 @@ type Move =
 fn end_of(x: i8, y: i8) -> Point { plane.polar(0.5 + F64(x) / 400.0, F64(y)) }
 
 // No move waits for the last one to finish, so they cut across each other's glides.
-fn make(player: Player, move: Move) {
+fn make(edit player: Player, move: Move) {
   match move {
-    :drag(x, y) => playing.drag(player.tab, plane.origin, end_of(x, y))
+    :drag(x, y) => player.drag(plane.origin, end_of(x, y))
     :flick(x, y) => player.flick(end_of(x, y))
     :wheel(x, y) => player.tab.scroll_by(pond(), F64(x) * 3.0, F64(y) * 3.0)
     :step(arrow) => player.tab.press(arrow.name)
@@ -37,12 +37,12 @@ fn make(player: Player, move: Move) {
 }
 
 fn expect_the_hunt_to_outlast(moves: [Move]) {
-  player = Player(:pool, 9)
+  var player = Player(:pool, 9)
   player.click(0)
   player.click(1)
   save = player.tab.stored(:tab, "hunt")
   for move in moves {
-    make(player, move)
+    make(edit player, move)
     expect player.clues() == ["2 Hot at tile 1 21 left", "1 Scalding at tile 2 4 left"]
     expect player.tab.stored(:tab, "hunt") == save
   }
