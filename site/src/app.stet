@@ -4,6 +4,7 @@ import widgets/dialog
 import widgets/shortcuts { Listener }
 import widgets/toasts
 import widgets/tooltips
+import ./address
 import ./aim
 import ./broken_link { BrokenLink }
 import ./catch_view { CatchView }
@@ -43,7 +44,7 @@ claim never uses Round.begin except [PondPicker, CatchView, moves.follow_link]
 claim never uses game.opening except [game.round, game.saved]
 
 // A broken link never replaces the hunt, whether by a guess or by a random fish.
-claim before Round.begin(_, next) { game.link returned :good(next) or fresh returned next }
+claim before Round.begin(_, next) { address.link returned :good(next) or fresh returned next }
 claim never uses fresh except [game.opening, PondPicker, CatchView]
 
 // A hunt that's half done is only given up once the player has said yes, whichever one is shown.
@@ -89,7 +90,7 @@ view Page() {
   <main class="game dark" on.mount={double_press.watch()} on.keydown={keys.press(event)}>
     <div class="top">
       <Masthead/>
-      if game.link() is :broken { <BrokenLink/> }
+      if address.link() is :broken { <BrokenLink/> }
     </div>
     if runs.shown is some(run) { <Purse ledger={run.ledger}/> } else { <TodayButton/> }
     <PondView/>

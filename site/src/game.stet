@@ -1,8 +1,8 @@
 // The hunt that's shown, which is the tab's own or the run's, and the pond that it's in.
-import router
 import storage
+import ./address
 import ./moves
-import ./puzzle { Link, Puzzle, fresh, from_address }
+import ./puzzle { Puzzle, fresh }
 import ./round { Progress, Round }
 import ./rules/hunt { Clue }
 import ./rules/pond { Tile }
@@ -43,19 +43,11 @@ tested claim if @saved.value is some(kept) {
     })
 }
 
-pub fn link() -> Link {
-  from_address(router.query("pond"), router.query("fish"), run: router.query("run"))
-}
-
-pub fn drop_link() {
-  if link() != :absent { router.replace("?") }
-}
-
 // A saved hunt comes before a link, which has to replace it as any new fish would.
 fn opening() -> Round { Round(@saved.value else Progress { puzzle: first_puzzle() }) }
 
 fn first_puzzle() -> Puzzle {
-  if link() is :good(linked) { linked } else { fresh(:pond) }
+  if address.link() is :good(linked) { linked } else { fresh(:pond) }
 }
 
 pub fn reopen() { @round = opening() }
@@ -70,9 +62,6 @@ pub fn begin(next: Puzzle) {
 
   @round.begin(next)
   save()
-
-  // Otherwise a reload would go back to the link's fish, or to the notice that it's broken.
-  if link() != :good(next) { drop_link() }
 }
 
 // Returns none if nothing was asked.

@@ -2,6 +2,7 @@
 import browser
 import widgets/dialog
 import widgets/toasts
+import ./address
 import ./aim
 import ./finale
 import ./game
@@ -61,7 +62,7 @@ pub fn new_fish(water: Water) {
 fn follow_link() {
   // A page that Back restores may still be asking about a hunt that it no longer shows.
   switch_to.stop()
-  match game.link() {
+  match address.link() {
     :good(linked) => {
       show_own_hunt()
       game.keep()
@@ -75,7 +76,7 @@ fn follow_link() {
 }
 
 task arrive {
-  if game.link() is :absent { renew_run() } else { follow_link() }
+  if address.link() is :absent { renew_run() } else { follow_link() }
 }
 
 // Starts again from the save, as a reload would.
@@ -106,6 +107,7 @@ action switch_to(next: Puzzle, warning: Text) {
 
   leave_pond()
   game.begin(next)
+  address.tidy_after(:new_fish(next))
 }
 
 // Brings the page up to date with the kept run, and with whether this tab shows it.
@@ -138,9 +140,7 @@ fn show_run() {
 
 pub fn back_to_run() {
   show_run()
-
-  // Otherwise a reload would follow the fish's link, and leave the run again.
-  if game.link() is :good(_) { game.drop_link() }
+  address.tidy_after(:back_to_run)
   renew_run()
 }
 
@@ -155,19 +155,19 @@ pub action new_run() {
   skip if running
 
   if await open_run(:numbered(puzzle.fresh_run(runs.book.kept?.number)), "Start a new run") {
-    game.drop_link()
+    address.tidy_after(:run_opened_by_button)
   }
 }
 
 pub action todays_run() {
   skip if running
 
-  if await open_run(:todays, "Start today's run") { game.drop_link() }
+  if await open_run(:todays, "Start today's run") { address.tidy_after(:run_opened_by_button) }
 }
 
 pub fn next_in_run() {
   runs.next_fish()
-  game.drop_link()
+  address.tidy_after(:next_fish_in_run)
 }
 
 action follow_run_link(number: RunNumber) {
@@ -175,9 +175,7 @@ action follow_run_link(number: RunNumber) {
 
   if runs.book.kept is not none { show_run() }
   _ = await open_run(:numbered(number), "Start run {number}")
-
-  // Otherwise a reload would put this run in the place of a later one.
-  game.drop_link()
+  address.tidy_after(:run_link_answered)
 }
 
 // A yes is only for the run that it named. If another tab has started one since, this asks again.
