@@ -6,6 +6,7 @@ import widgets/toasts
 import widgets/tooltips
 import ./address
 import ./aim
+import ./arrival
 import ./broken_link { BrokenLink }
 import ./catch_view { CatchView }
 import ./double_press
@@ -17,7 +18,6 @@ import ./keys
 import ./ledger { Ledger }
 import ./mark_view { Mark }
 import ./masthead { Masthead }
-import ./moves
 import ./panel { Actions, Clues, Standing, Tips }
 import ./pond_picker { PondPicker }
 import ./pond_view { PondView }
@@ -38,7 +38,7 @@ const config = site.Config { base: "./" }
 // `begin` and `ask`, and these claims cover every handler, action and task, even one that's added
 // later.
 claim never uses Round.new except [game.opening, Run.resume]
-claim never uses Round.begin except [PondPicker, CatchView, moves.follow_link]
+claim never uses Round.begin except [PondPicker, CatchView, arrival.follow_link]
 
 // The page only starts from its save as it opens, or on hearing that the save has changed.
 claim never uses game.opening except [game.round, game.saved]
@@ -66,7 +66,13 @@ claim before Runbook.open(_, _, given_up, _) {
 claim before Runbook.open(_, _, _, day) { today.date returned day }
 
 // Midnight starts no run. That takes the page's opening, a link or one of a run's buttons.
-claim never uses runs.open except [moves.arrive, moves.follow_link, RunActions, RunEnd, TodayButton]
+claim never uses runs.open except [
+  arrival.open_page,
+  arrival.follow_link,
+  RunActions,
+  RunEnd,
+  TodayButton,
+]
 
 // Nothing else changes the kept run but a move forward from how it stands.
 claim never uses runs.change except [runs.open, runs.record]

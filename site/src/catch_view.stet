@@ -1,8 +1,9 @@
 // How a finished hunt went, and what to do next.
 import icons { Icon }
+import ./challenge
 import ./finale
 import ./game
-import ./moves
+import ./new_fish
 import ./panel { Pad }
 import ./rivalry
 import ./rules/hunt { Clue }
@@ -16,13 +17,13 @@ pub view CatchView() {
       <Answers who="Heron" clues={rivalry.heron_clues}/>
     </dl>
     <p class="route">{route_words(finale.route)}</p>
-    <button class="primary" on.click={moves.new_fish(game.water)}>
+    <button class="primary" on.click={new_fish.hide_in(game.water)}>
       <Icon name={icons.fish}/>"Next fish"
     </button>
   </section>
   <div class="actions">
     <button on.click={finale.swim_again()}><Icon name={icons.route}/>"Swim it again"</button>
-    <button on.click={moves.copy_challenge()}><Icon name={icons.link}/>"Challenge a friend"</button>
+    <button on.click={challenge.copy_link()}><Icon name={icons.link}/>"Challenge a friend"</button>
   </div>
 }
 

@@ -1,7 +1,7 @@
 // The hunt that's shown, which is the tab's own or the run's, and the pond that it's in.
 import storage
 import ./address
-import ./moves
+import ./arrival
 import ./puzzle { Puzzle, fresh }
 import ./round { Progress, Round }
 import ./rules/hunt { Clue }
@@ -10,7 +10,12 @@ import ./runs
 
 // Each tab has a hunt of its own, which outlasts a reload. A page that Back or Forward brings out
 // of the browser's cache may find that another has played on.
-live saved = storage.slot<Progress?>("hunt", none, area: :tab, on.outside_change: moves.catch_up())
+live saved = storage.slot<Progress?>(
+  "hunt",
+  none,
+  area: :tab,
+  on.outside_change: arrival.back_to_changed_hunt(),
+)
 
 var round = opening()
 

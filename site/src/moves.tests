@@ -1,5 +1,6 @@
 import test_tabs { wait }
 import ./playing { Player }
+import ./geometry/waters { Water }
 
 with test_tabs
 

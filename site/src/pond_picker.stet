@@ -1,7 +1,7 @@
 // The choice of ponds.
 import ./game
 import ./geometry/waters { Water }
-import ./moves
+import ./new_fish
 
 pub view PondPicker() {
   <div class="ponds" role="group" aria-label="Hide a new fish in">
@@ -10,7 +10,7 @@ pub view PondPicker() {
         class="plain"
         aria-label={water.title}
         aria-pressed={water == game.water}
-        on.click={moves.new_fish(water)}
+        on.click={new_fish.hide_in(water)}
       >
         <b>{water.title}</b>
         <small>"{water.tiles.with_commas()} tiles"</small>

@@ -1,9 +1,11 @@
 // How the run stands, and what to do when one of its hunts is over.
 import icons { Icon }
+import ./challenge
 import ./finale
 import ./ledger { Ledger, reward }
-import ./moves
+import ./run_moves
 import ./runs
+import ./showing
 import ./today
 import ./wording { route_words }
 
@@ -28,7 +30,7 @@ pub view Purse(ledger: Ledger) {
 }
 
 pub view TodayButton() {
-  <button class="today" on.click={moves.todays_run()}>
+  <button class="today" on.click={run_moves.open_todays()}>
     <Icon name={icons.calendar_days}/>"Today's run"
   </button>
 }
@@ -37,13 +39,13 @@ pub view RunActions() {
   <div class="actions">
     if runs.shown is none {
       if runs.book.kept is not none {
-        <button on.click={moves.back_to_run()}>"Back to the run"</button>
+        <button on.click={run_moves.resume_or_renew()}>"Back to the run"</button>
       }
-      <button on.click={moves.new_run()}>"Start a run"</button>
+      <button on.click={run_moves.open_new()}>"Start a run"</button>
     } else {
-      <button on.click={moves.show_own_hunt()}>"Leave the run"</button>
+      <button on.click={showing.switch_to_own_hunt()}>"Leave the run"</button>
       if runs.shown?.ledger.has_ended() == false {
-        <button on.click={moves.new_run()}>"New run"</button>
+        <button on.click={run_moves.open_new()}>"New run"</button>
       }
     }
   </div>
@@ -53,7 +55,7 @@ pub view RunCatch() {
   <section class="catch in-run" aria-label="Your catch">
     <h3>"That adds {reward} to the purse."</h3>
     <p class="route">{route_words(finale.route)}</p>
-    <button class="primary" on.click={moves.next_in_run()}>
+    <button class="primary" on.click={run_moves.next_fish()}>
       <Icon name={icons.fish}/>"Next fish"
     </button>
   </section>
@@ -66,11 +68,13 @@ pub view RunEnd(ledger: Ledger) {
   <section class="catch in-run" aria-label="The end of your run">
     <h3>"You caught {ledger.caught()} fish. Your best is {runs.book.best}."</h3>
     <p class="route">{route_words(finale.route)}</p>
-    <button class="primary" on.click={moves.new_run()}><Icon name={icons.fish}/>"New run"</button>
+    <button class="primary" on.click={run_moves.open_new()}>
+      <Icon name={icons.fish}/>"New run"
+    </button>
     if ledger.number != today.number { <TodayButton/> }
   </section>
   <div class="actions">
     <button on.click={finale.swim_again()}><Icon name={icons.route}/>"Swim it again"</button>
-    <button on.click={moves.copy_challenge()}><Icon name={icons.link}/>"Challenge a friend"</button>
+    <button on.click={challenge.copy_link()}><Icon name={icons.link}/>"Challenge a friend"</button>
   </div>
 }

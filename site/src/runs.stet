@@ -2,22 +2,24 @@
 import json
 import storage
 import widgets/toasts
+import ./arrival
 import ./calendar { run_for }
 import ./ledger { Ledger }
-import ./moves
 import ./puzzle { RunNumber }
 import ./rules/pond { Tile }
 import ./run { Run }
 import ./runbook { Runbook }
+import ./showing
 import ./today
 
 const saved_as = "runs"
 
 // This is only for reading. A slot goes on showing a change that it couldn't save, which a reload
 // would refund, so `change` does the saving.
-live saved = storage.slot(saved_as, Runbook(), on.outside_change: moves.follow_run())
+live saved = storage.slot(saved_as, Runbook(), on.outside_change: showing.refresh())
 
-live is_chosen = storage.slot("shows_run", false, area: :tab, on.outside_change: moves.come_back())
+live is_chosen =
+  storage.slot("shows_run", false, area: :tab, on.outside_change: arrival.back_to_changed_choice())
 
 pub live book = @saved.value
 
