@@ -75,7 +75,7 @@ claim never uses runs.open except [
 ]
 
 // Nothing else changes the kept run but a move forward from how it stands.
-claim never uses runs.change except [runs.open, runs.record]
+claim never uses runs.save except [runs.open, runs.record]
 claim never uses Ledger.enter except [Run.ask]
 
 // A question takes a tap on that tile, the shortcut, a key on the pond or the forecast's button.

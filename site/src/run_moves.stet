@@ -2,21 +2,19 @@
 import widgets/dialog
 import ./address
 import ./puzzle { RunNumber }
-import ./runs { Choice }
+import ./runs { Choice, Opening }
 import ./showing
 
 pub action open_new() {
   skip if running
 
-  if await open_and_show(:numbered(puzzle.fresh_run(runs.book.kept?.number)), "Start a new run") {
-    address.tidy_after(:run_opened_by_button)
-  }
+  await open_by_button(:numbered(puzzle.fresh_run(runs.book.kept?.number)), "Start a new run")
 }
 
 pub action open_todays() {
   skip if running
 
-  if await open_and_show(:todays, "Start today's run") { address.tidy_after(:run_opened_by_button) }
+  await open_by_button(:todays, "Start today's run")
 }
 
 pub action open_linked(number: RunNumber) {
@@ -47,22 +45,26 @@ pub fn next_fish() {
   address.tidy_after(:next_fish_in_run)
 }
 
+fn open_by_button(choice: Choice, yes: Str) {
+  opening = await open_and_show(choice, yes)
+  if opening is :started | :unchanged { address.tidy_after(:run_opened_by_button) }
+}
+
 // A yes is only for the run that it named. If another tab has started one since, this asks again.
-// Returns whether the run was opened.
-fn open_and_show(choice: Choice, yes: Str) -> Bool {
-  var saving = runs.open(choice, none)
-  while saving is :refused {
-    at_stake = runs.book.at_stake() else panic("only a run that's under way is in the way")
+// So the result is only `:blocked_by` a run that the player has chosen to keep.
+fn open_and_show(choice: Choice, yes: Str) -> Opening {
+  var opening = runs.open(choice, none)
+  while opening is :blocked_by(at_stake) {
     is_sure = await dialog.confirm(
       "Give up run {at_stake}?",
       detail: "The browser keeps one run, so its purse and its clues will go.",
       accept: yes,
       decline: "Keep my run",
     )
-    if not is_sure { return false }
-    saving = runs.open(choice, at_stake)
+    if not is_sure { break }
+    opening = runs.open(choice, at_stake)
   }
 
-  if saving is :saved { showing.switch_to_run() }
-  saving is :saved
+  if opening is :started | :unchanged { showing.switch_to_run() }
+  opening
 }

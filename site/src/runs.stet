@@ -15,7 +15,7 @@ import ./today
 const saved_as = "runs"
 
 // This is only for reading. A slot goes on showing a change that it couldn't save, which a reload
-// would refund, so `change` does the saving.
+// would refund, so `save` does the saving.
 live saved = storage.slot(saved_as, Runbook(), on.outside_change: showing.refresh())
 
 live is_chosen =
@@ -40,28 +40,42 @@ pub fn choose(shows_run: Bool) {
   if @is_chosen.value != shows_run { @is_chosen.set(shows_run) }
 }
 
-pub type Saving = saved | refused | failed
-
 // Today's run has no number until it's opened, since a yes may be given after midnight. A renewal
 // only opens it in place of an earlier day's.
 pub type Choice = numbered(RunNumber) | todays | renewal
 
-// It's refused if another run is under way, and isn't the one that was given up.
-pub fn open(choice: Choice, given_up: RunNumber?) -> Saving {
+pub type Opening =
+  // A new run has been saved in place of the kept one.
+  | started
+  // The kept run is the one that was chosen, or isn't due for renewal.
+  | unchanged
+  // This run is under way, and isn't the one that was given up.
+  | blocked_by(RunNumber)
+  // The browser couldn't tell the date or save the run, and the page has said so.
+  | failed
+
+pub fn open(choice: Choice, given_up: RunNumber?) -> Opening {
   date = today.date()
-  saving = match (choice, date) {
-    (:numbered(number), _) => change((edit latest) => latest.open(number, given_up, today: date))
-    (:todays, some(day)) => change((edit latest) => latest.open(run_for(day), given_up, today: day))
+  var draft = start_draft()
+  is_allowed = match (choice, date) {
+    (:numbered(number), _) => draft.book.open(number, given_up, today: date)
+    (:todays, some(day)) => draft.book.open(run_for(day), given_up, today: day)
     (:todays, none) => {
       toasts.show("This browser can't tell what day it is.", kind: :error)
-      Saving.failed
+      return :failed
     }
-    (:renewal, some(day)) => change((edit latest) => latest.renew(given_up, day))
-    (:renewal, none) => Saving.saved
+    (:renewal, some(day)) => draft.book.renew(given_up, day)
+    (:renewal, none) => return :unchanged
   }
 
+  if not is_allowed {
+    return :blocked_by(@book.at_stake() else panic("only a run that's under way is in the way"))
+  }
+
+  if draft.book == @book { return :unchanged }
+  is_saved = save(draft)
   @saved.read_again()
-  saving
+  if is_saved { :started } else { :failed }
 }
 
 // Returns false if nothing was asked. The answer isn't shown until its price has been saved.
@@ -86,27 +100,31 @@ pub fn next_fish() {
   if record(seen, next) { @saved.read_again() }
 }
 
+// Returns whether the move was saved. If it wasn't, the page has said why.
 fn record(seen: Ledger, next: Ledger) -> Bool {
   proved require next.follows(seen)
 
-  saving = change((edit latest) => latest.record(seen, next))
-  if saving is :refused {
-    toasts.show("The run has moved on in another tab. Here's how it stands.")
-  }
-
-  saving is :saved
+  var draft = start_draft()
+  if draft.book.record(seen, next) { return save(draft) }
+  toasts.show("The run has moved on in another tab. Here's how it stands.")
+  false
 }
 
+// A copy of the book to make a change in, and the saved text that it would replace.
+type Draft { book: Runbook, replaced: Text? }
+
 // This starts from what's saved, since a tab that was frozen may not have heard of another's move.
-fn change(make_change: fn(edit Runbook) -> Bool) -> Saving {
-  text = Storage.get(:local, saved_as)
+fn start_draft() -> Draft {
+  replaced = Storage.get(:local, saved_as)
   @saved.read_again()
-  var changed = copy @book
-  if not make_change(edit changed) { return :refused }
-  if changed == @book or Storage.set_if_unchanged(:local, saved_as, text, json.encode(changed)) {
-    return :saved
+  Draft { book: @book, replaced }
+}
+
+fn save(draft: Draft) -> Bool {
+  if Storage.set_if_unchanged(:local, saved_as, draft.replaced, json.encode(draft.book)) {
+    return true
   }
 
   toasts.show("This browser wouldn't save the run, so nothing has changed.", kind: :error)
-  :failed
+  false
 }
