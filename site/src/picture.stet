@@ -4,6 +4,7 @@ import ./aim
 import ./finale
 import ./game
 import ./geometry/dial { Dial }
+import ./graphics
 import ./paint/bank
 import ./paint/brush { Brush }
 import ./paint/clues
@@ -21,27 +22,8 @@ pub live dial = Dial { width: @width }
 
 live bank_patch = game.water.bank_patch()
 
-// A browser that resets its graphics takes each canvas away, and later gives it back blank.
-var lost_canvases = Set<Text>()
-var times_restored = 0
-var restored_at_ms = 0.0
-
 // Every canvas has to be painted afresh when this changes.
-pub live canvas_state = (@width, @pixels, @times_restored)
-
-pub fn watch_graphics(canvas: HTMLCanvasElement) {
-  canvas.on_contextlost(_ => @lost_canvases.add(canvas.id))
-  canvas.on_contextrestored(_ => {
-    @lost_canvases.swap_remove(canvas.id)
-    @times_restored += 1
-    @restored_at_ms = window.performance.now()
-  })
-}
-
-// The page may be frozen until the canvases are back, and only then hear of a press on the blank.
-pub fn was_missing_for(event: PointerEvent) -> Bool {
-  not @lost_canvases.is_empty() or event.time_stamp < @restored_at_ms
-}
+pub live canvas_state = (@width, @pixels, graphics.times_restored)
 
 pub fn watch_size(canvas: HTMLCanvasElement) {
   ResizeObserver(_ => measure(canvas)).observe(canvas)

@@ -1,40 +1,27 @@
-// The canvas, and what a mouse or a finger does on it.
+// The canvas, and what a mouse or a finger does on it. presses.stet has every reason why a press
+// may ask nothing, including the dialogs' guard in double_press.stet.
 import browser
 import extra/gestures
 import ./aim
 import ./game
 import ./geometry/dial { Tap, Tool }
 import ./geometry/plane { Point, origin }
+import ./graphics
 import ./moves
 import ./picture
+import ./presses
 import ./surface { Surface }
 import ./viewpoint
 import ./wording { name_of }
 
 var pointers = gestures.Pointers.new()
-var taps = gestures.Taps.new()
 var flick = gestures.Flick.new()
-
-// A press on moving water isn't a question, since it may land on a tile that nobody meant.
-var was_moving = false
-
-// Nor is one on a pond that couldn't be seen, even if the picture is back before it lifts.
-var was_missing = false
-
-// Whether the latest finger to land joined another, anywhere on the page.
-var is_pinch = false
-
-// Pointer events would miss a finger that's scrolling, since the browser cancels its pointer.
-fn watch_fingers() {
-  window.on_touchstart(event => @is_pinch = event.touches.size > 1, capture: true, passive: true)
-}
 
 fn press(event: PointerEvent) {
   if event.button != 0 { return }
   @pointers.press(event)
   @flick = gestures.Flick.new()
-  @was_moving = viewpoint.camera.is_moving()
-  @was_missing = picture.was_missing_for(event)
+  presses.note_landing(event)
   if viewpoint.camera.is_coasting() { viewpoint.stop() }
 }
 
@@ -49,10 +36,7 @@ fn move(event: PointerEvent) {
 fn lift(event: PointerEvent) {
   if @pointers.count() == 0 { return }
   if @pointers.lift(event) {
-    if @was_missing or picture.was_missing_for(event) or (event.touch and @is_pinch) { return }
-
-    // The first of two taps may have moved the view already, if it doesn't glide.
-    if not @taps.is_double(event) and not @was_moving { moves.tap(meaning_of(event)) }
+    if presses.tap_counts(event) { moves.tap(meaning_of(event)) }
   } else if @pointers.count() == 0 and @flick.speed(event.time_stamp) is some((x, y)) {
     viewpoint.fling(Point { x, y } * 1000.0 / picture.dial.radius())
   }
@@ -76,7 +60,7 @@ fn roll(event: PointerEvent) {
 fn ask_by_key(_event: KeyEvent) { moves.ask(aim.confirm()) }
 
 pub view PondView() {
-  <div class="basin" on.mount={watch_fingers()}>
+  <div class="basin" on.mount={presses.watch_fingers()}>
     <canvas
       id="pond"
       class.aiming={aim.hovered is not none}
@@ -85,7 +69,7 @@ pub view PondView() {
       aria-label="The pond, with {name_of(viewpoint.middle_tile)} in the middle"
       on.mount={
         picture.watch_size(element)
-        picture.watch_graphics(element)
+        graphics.watch(element)
       }
       on.pointerdown={press(event)}
       on.pointermove={move(event)}

@@ -1,6 +1,7 @@
 // What moves by itself. It has a clear canvas of its own, so that the tiles needn't be repainted.
 import browser
 import ./game
+import ./graphics
 import ./paint/brush { Brush }
 import ./paint/fish { paint_fish }
 import ./paint/ripple { Ripple, paint_ripple }
@@ -51,5 +52,5 @@ fn paint(brush: Brush) {
 }
 
 pub view Surface() {
-  <canvas id="surface" aria-hidden="true" on.mount={picture.watch_graphics(element)}></canvas>
+  <canvas id="surface" aria-hidden="true" on.mount={graphics.watch(element)}></canvas>
 }
