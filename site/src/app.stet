@@ -8,7 +8,7 @@ import ./address
 import ./aim
 import ./arrival
 import ./broken_link { BrokenLink }
-import ./catch_view { CatchView }
+import ./cards { Ending }
 import ./double_press
 import ./forecast_view { Forecast }
 import ./game
@@ -18,19 +18,17 @@ import ./keys
 import ./ledger { Ledger }
 import ./mark_view { Mark }
 import ./masthead { Masthead }
-import ./panel { Actions, Clues, Standing, Tips }
+import ./panel { Actions, Clues, Score, Standing, Tips }
 import ./pond_picker { PondPicker }
 import ./pond_view { PondView }
 import ./puzzle { fresh }
-import ./rivalry
 import ./round { Round }
 import ./rules/hunt { Hunt }
 import ./run { Run }
-import ./run_view { Purse, RunActions, RunCatch, RunEnd, TodayButton }
+import ./run_view { RunActions, RunBanner, TodayButton }
 import ./runbook { Runbook }
 import ./runs
 import ./today
-import ./wording { score_words }
 
 const config = site.Config { base: "./" }
 
@@ -38,14 +36,14 @@ const config = site.Config { base: "./" }
 // `begin` and `ask`, and these claims cover every handler, action and task, even one that's added
 // later.
 claim never uses Round.new except [game.opening, Run.resume]
-claim never uses Round.begin except [PondPicker, CatchView, arrival.follow_link]
+claim never uses Round.begin except [PondPicker, cards.CatchView, arrival.follow_link]
 
 // The page only starts from its save as it opens, or on hearing that the save has changed.
 claim never uses game.opening except [game.round, game.saved]
 
 // A broken link never replaces the hunt, whether by a guess or by a random fish.
 claim before Round.begin(_, next) { address.link returned :good(next) or fresh returned next }
-claim never uses fresh except [game.opening, PondPicker, CatchView]
+claim never uses fresh except [game.opening, PondPicker, cards.CatchView]
 
 // A hunt that's half done is only given up once the player has said yes, whichever one is shown.
 claim before Round.begin(round, _) {
@@ -70,7 +68,7 @@ claim never uses runs.open except [
   arrival.open_page,
   arrival.follow_link,
   RunActions,
-  RunEnd,
+  cards.RunEnd,
   TodayButton,
 ]
 
@@ -98,23 +96,19 @@ view Page() {
       <Masthead/>
       if address.link() is :broken { <BrokenLink/> }
     </div>
-    if runs.shown is some(run) { <Purse ledger={run.ledger}/> } else { <TodayButton/> }
+    <RunBanner/>
     <PondView/>
     <div class="panel">
       <Standing/>
-      if game.hunt.is_won() {
-        if runs.shown is none { <CatchView/> } else { <RunCatch/> }
-      } else if runs.shown is some(run) and run.ledger.has_ended() {
-        <RunEnd ledger={run.ledger}/>
+      if game.is_over {
+        <Ending/>
       } else {
         <Actions/>
-        if runs.shown is some(run) { <Mark run={run} key={run.ledger}/> }
+        <Mark/>
         <Forecast/>
       }
       if game.hunt.clues.is_empty() { <Tips/> } else { <Clues/> }
-      if runs.shown is none {
-        <p class="score">{score_words(rivalry.book, game.water)}</p>
-      }
+      <Score/>
       <RunActions/>
       <PondPicker/>
     </div>

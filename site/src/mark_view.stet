@@ -2,10 +2,15 @@
 import worker
 import ./rules/mark { count_beating }
 import ./run { Run }
+import ./runs
 import ./wording { beating_words }
 
-// The caller's key starts this afresh at each move, so a count is never shown for another mark.
-pub view Mark(run: Run) {
+// Only a run has a mark. The key starts afresh at each move, so no count is shown for another mark.
+pub view Mark() {
+  if runs.shown is some(run) { <CountedMark run={run} key={run.ledger}/> }
+}
+
+view CountedMark(run: Run) {
   var beating = "Counting what beats it…"
 
   // A worker counts, so that no answer or drag has to wait for it.

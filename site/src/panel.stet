@@ -1,12 +1,13 @@
-// How the hunt stands, and the answers so far.
+// How the hunt stands, the answers so far, and the score.
 import icons { Icon }
 import ./aim
 import ./game
 import ./heat { heat_of }
 import ./moves
+import ./rivalry
 import ./rules/hunt { Clue }
 import ./runs
-import ./wording { in_steps, name_of, news }
+import ./wording { in_steps, name_of, news, score_words }
 
 pub view Standing() {
   live count = game.lit_tiles.size
@@ -74,6 +75,13 @@ view ClueRow(clue: Clue) {
     </span>
     <small>"{clue.left.with_commas()} left"</small>
   </button>
+}
+
+// A run's fish don't count against the heron.
+pub view Score() {
+  if runs.shown is none {
+    <p class="score">{score_words(rivalry.book, game.water)}</p>
+  }
 }
 
 pub view Pad(steps: Int) {

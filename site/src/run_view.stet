@@ -1,15 +1,17 @@
-// How the run stands, and what to do when one of its hunts is over.
+// How the run stands, and the buttons that lead into it and out of it.
 import icons { Icon }
-import ./challenge
-import ./finale
-import ./ledger { Ledger, reward }
+import ./ledger { Ledger }
 import ./run_moves
 import ./runs
 import ./showing
 import ./today
-import ./wording { route_words }
 
-pub view Purse(ledger: Ledger) {
+// The way to today's run takes the purse's place while the tab shows its own hunt.
+pub view RunBanner() {
+  if runs.shown is some(run) { <Purse ledger={run.ledger}/> } else { <TodayButton/> }
+}
+
+view Purse(ledger: Ledger) {
   <section class="purse" aria-label="Your run">
     <p>
       <b>
@@ -48,33 +50,5 @@ pub view RunActions() {
         <button on.click={run_moves.open_new()}>"New run"</button>
       }
     }
-  </div>
-}
-
-pub view RunCatch() {
-  <section class="catch in-run" aria-label="Your catch">
-    <h3>"That adds {reward} to the purse."</h3>
-    <p class="route">{route_words(finale.route)}</p>
-    <button class="primary" on.click={run_moves.next_fish()}>
-      <Icon name={icons.fish}/>"Next fish"
-    </button>
-  </section>
-  <div class="actions">
-    <button on.click={finale.swim_again()}><Icon name={icons.route}/>"Swim it again"</button>
-  </div>
-}
-
-pub view RunEnd(ledger: Ledger) {
-  <section class="catch in-run" aria-label="The end of your run">
-    <h3>"You caught {ledger.caught()} fish. Your best is {runs.book.best}."</h3>
-    <p class="route">{route_words(finale.route)}</p>
-    <button class="primary" on.click={run_moves.open_new()}>
-      <Icon name={icons.fish}/>"New run"
-    </button>
-    if ledger.number != today.number { <TodayButton/> }
-  </section>
-  <div class="actions">
-    <button on.click={finale.swim_again()}><Icon name={icons.route}/>"Swim it again"</button>
-    <button on.click={challenge.copy_link()}><Icon name={icons.link}/>"Challenge a friend"</button>
   </div>
 }
