@@ -48,13 +48,11 @@ fn verdict() -> Text {
 }
 
 view Bar(outcome: Outcome, tallest: Int) {
-  live heat = heat_of(outcome.steps)
-
   <li aria-label="{in_steps(outcome.steps)} would leave {outcome.left}">
     <small>"{outcome.left}"</small>
     <div
       style.height="{3.0 * F64(outcome.left) / F64(tallest)}rem"
-      style.background-color="hsl({@heat.hue} {@heat.saturation}% {@heat.lightness}%)"
+      style.background-color={heat_of(outcome.steps).color}
     ></div>
     <b>"{outcome.steps}"</b>
   </li>

@@ -1,14 +1,16 @@
 // How an answer feels, in a word and a color.
 
-pub table Heat | word: Str  | hue: F64 | saturation: F64 | lightness: F64 {
-  caught       | "Caught"   | 44.0     | 100.0           | 62.0
-  scalding     | "Scalding" | 4.0      | 96.0            | 64.0
-  hot          | "Hot"      | 20.0     | 98.0            | 64.0
-  warm         | "Warm"     | 350.0    | 85.0            | 76.0
-  mild         | "Mild"     | 318.0    | 62.0            | 75.0
-  cool         | "Cool"     | 268.0    | 72.0            | 77.0
-  cold         | "Cold"     | 230.0    | 92.0            | 77.0
-  freezing     | "Freezing" | 222.0    | 100.0           | 91.0
+// The chart, the lists and the pond all take their colors from here. A pad on the pond has an edge,
+// which is its color with 14% less lightness.
+pub table Heat | word: Str  | color: Literal      | edge: Literal {
+  caught       | "Caught"   | "hsl(44 100% 62%)"  | "hsl(44 100% 48%)"
+  scalding     | "Scalding" | "hsl(4 96% 64%)"    | "hsl(4 96% 50%)"
+  hot          | "Hot"      | "hsl(20 98% 64%)"   | "hsl(20 98% 50%)"
+  warm         | "Warm"     | "hsl(350 85% 76%)"  | "hsl(350 85% 62%)"
+  mild         | "Mild"     | "hsl(318 62% 75%)"  | "hsl(318 62% 61%)"
+  cool         | "Cool"     | "hsl(268 72% 77%)"  | "hsl(268 72% 63%)"
+  cold         | "Cold"     | "hsl(230 92% 77%)"  | "hsl(230 92% 63%)"
+  freezing     | "Freezing" | "hsl(222 100% 91%)" | "hsl(222 100% 77%)"
 }
 
 pub table heat_of(steps: Int) -> Heat {

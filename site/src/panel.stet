@@ -85,9 +85,5 @@ pub view Score() {
 }
 
 pub view Pad(steps: Int) {
-  live heat = heat_of(steps)
-
-  <b class="pad" style.background-color="hsl({@heat.hue} {@heat.saturation}% {@heat.lightness}%)">
-    "{steps}"
-  </b>
+  <b class="pad" style.background-color={heat_of(steps).color}>"{steps}"</b>
 }

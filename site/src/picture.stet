@@ -5,6 +5,7 @@ import ./finale
 import ./game
 import ./geometry/dial { Dial }
 import ./graphics
+import ./heat { heat_of }
 import ./paint/bank
 import ./paint/brush { Brush }
 import ./paint/clues
@@ -84,7 +85,7 @@ fn paint(brush: Brush) {
 
 fn paint_guides(brush: Brush) {
   if aim.clue is some(clue) {
-    guides.outline_tiles(brush, game.tiling, aim.ring, clues.tint_of(clue.steps).color())
+    guides.outline_tiles(brush, game.tiling, aim.ring, heat_of(clue.steps).color)
   } else {
     guides.paint_streams(brush, game.tiling, aim.streams, game.lit_tiles.size)
   }

@@ -7,7 +7,6 @@ import ../geometry/tiling { Tiling }
 import ../heat { heat_of }
 import ../rules/hunt { Clue }
 import ./brush { Brush, Circle }
-import ./water { Tint }
 
 pub fn paint_clues(brush: Brush, tiling: Tiling, clues: [Clue]) {
   for clue in clues {
@@ -20,20 +19,15 @@ pub fn paint_clues(brush: Brush, tiling: Tiling, clues: [Clue]) {
   }
 }
 
-pub fn tint_of(steps: Int) -> Tint {
-  heat = heat_of(steps)
-  Tint { hue: heat.hue, saturation: heat.saturation, lightness: heat.lightness }
-}
-
 pub fn paint_pad(brush: Brush, pad: Circle, notch: F64, steps: Int) {
-  tint = tint_of(steps)
+  heat = heat_of(steps)
   cleft = plane.polar(pad.radius * 0.62, notch)
   brush.pen.begin_path()
   brush.pen.arc(pad.x, pad.y, pad.radius, notch + 0.17, notch + tau - 0.17)
   brush.pen.line_to(pad.x + cleft.x, pad.y + cleft.y)
   brush.pen.close_path()
-  brush.fill(tint.color())
-  brush.stroke(tint.color(lighter: -14.0), pad.radius * 0.07)
+  brush.fill(heat.color)
+  brush.stroke(heat.edge, pad.radius * 0.07)
   if pad.radius >= legible_radius { write_number(brush, pad, steps, "#1a1030") }
 }
 

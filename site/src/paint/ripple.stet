@@ -1,8 +1,8 @@
 // A question sends out a ripple, a step at a time, which settles on the ring of its answer.
 import browser
 import ../geometry/tiling { Tiling }
+import ../heat { heat_of }
 import ./brush { Brush, Outline }
-import ./clues { tint_of }
 
 const steps_a_second = 11.0
 const fading_seconds = 0.9
@@ -26,7 +26,7 @@ fn Ripple.strength(self, steps: Int) -> F64 {
 
 pub fn paint_ripple(brush: Brush, tiling: Tiling, ripple: Ripple) {
   outline = Outline(tiling.shape, 0.035)
-  color = tint_of(ripple.answer).color()
+  color = heat_of(ripple.answer).color
   for tile, steps in ripple.steps {
     if ripple.strength(steps) == 0.0 { continue }
     spot = brush.spot(tiling.centers[tile])

@@ -29,9 +29,9 @@ fn paint_bed(brush: Brush, tiling: Tiling, spots: [Spot]) {
   }
 }
 
-pub data Tint { hue: F64, saturation: F64, lightness: F64 }
+type Tint { hue: F64, saturation: F64, lightness: F64 }
 
-pub fn Tint.color(self, lighter: F64 = 0.0) -> Text {
+fn Tint.color(self, lighter: F64 = 0.0) -> Text {
   "hsl({@hue.round()} {@saturation.round()}% {(@lightness + lighter).round()}%)"
 }
 
