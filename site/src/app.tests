@@ -1,7 +1,8 @@
 import test_tabs { wait }
 import ./geometry/plane { Point }
-import ./numerals { digits_on, pad_ink }
-import ./playing { Player, Scan, pond }
+import ./helpers/numerals { digits_on, pad_ink }
+import ./helpers/playing { Player, pond }
+import ./helpers/scan { Scan }
 
 with test_tabs
 

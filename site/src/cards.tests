@@ -1,13 +1,8 @@
 // The cards that end a hunt: a single hunt's catch, a run's catch, and the end of a run.
 import test_tabs { css, wait }
-import ./playing { Player }
+import ./helpers/playing { Player }
 
 with test_tabs
-
-fn lose_run_7(player: Player) {
-  for tile in 0..12 { player.ask(tile) }
-  expect player.headline() == "The fish got away"
-}
 
 test "each card has its own buttons, and can swim the route again" {
   set_time_limit(120s)
@@ -20,7 +15,7 @@ test "each card has its own buttons, and can swim the route again" {
   if is_caught {
     for tile in [0, 59] { player.ask(tile) }
   } else {
-    lose_run_7(player)
+    player.empty_purse()
   }
 
   expect player.tab.texts(css(".catch button, .catch + .actions button")) == offers
@@ -36,7 +31,7 @@ test "each card has its own buttons, and can swim the route again" {
 test "once the fish has got away, a clue in the list shows its own route, and costs nothing" {
   set_time_limit(120s)
   player = Player.at(:pool, "/?run=7")
-  lose_run_7(player)
+  player.empty_purse()
   player.tab.click("Go to tile 2, which said 4 steps, paid")
   expect player.route_words() == "The gold route is a shortest one from tile 2: 4 steps."
   glide = player.passes_through(5s)

@@ -1,7 +1,8 @@
 import test_tabs { wait }
 import ./geometry/plane { origin }
-import ./numerals { bead_ink, digits_on }
-import ./playing { Player, Scan }
+import ./helpers/numerals { bead_ink, digits_on }
+import ./helpers/playing { Player }
+import ./helpers/scan { Scan }
 
 with test_tabs
 

@@ -1,6 +1,6 @@
 import test_tabs { css, open_blank_tab, open_tab, wait }
-import ./playing { Player }
-import ./stand_ins { come_back }
+import ./helpers/playing { Player }
+import ./helpers/stand_ins { come_back }
 
 with test_tabs
 

@@ -1,6 +1,7 @@
 import test_tabs { TestColor, css }
 import ./geometry/plane { Point }
-import ./playing { Player, Scan }
+import ./helpers/playing { Player }
+import ./helpers/scan { Scan }
 
 test "an answer has one color on the chart, in the list of clues and on the pond" with test_tabs {
   style = "background-color: rgb(246, 142, 159);"

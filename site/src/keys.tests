@@ -1,5 +1,5 @@
 import test_tabs { wait }
-import ./playing { Player }
+import ./helpers/playing { Player }
 
 with test_tabs
 

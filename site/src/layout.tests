@@ -1,5 +1,5 @@
 import test_tabs { BoundingBox, css, open_blank_tab, open_tab, wait }
-import ./playing { Player, pond }
+import ./helpers/playing { Player, pond }
 
 with test_tabs
 

@@ -1,6 +1,6 @@
 import test_tabs { wait }
-import ./playing { Player }
 import ./geometry/waters { Water }
+import ./helpers/playing { Player }
 
 with test_tabs
 

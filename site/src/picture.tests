@@ -3,14 +3,15 @@ import json
 import math { tau }
 import test_tabs { css, wait }
 import ./geometry/plane { Point }
+import ./geometry/tiling { Tiling }
 import ./geometry/waters { Water }
-import ./numerals { bead_ink, digits_on, pad_ink }
-import ./playing { Look, Player, Scan }
+import ./helpers/numerals { bead_ink, digits_on, pad_ink }
+import ./helpers/playing { Player }
+import ./helpers/scan { Look, Scan }
 import ./round { Progress }
 import ./rules/distance { steps_from }
 import ./rules/forecast { streams }
 import ./rules/pond { Tile }
-import ./geometry/tiling { Tiling }
 
 with test_tabs
 

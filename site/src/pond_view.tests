@@ -1,6 +1,6 @@
 import test_tabs { css, wait }
 import ./geometry/dial { Tool }
-import ./playing { Player, pond, tab_for }
+import ./helpers/playing { Player, pond, tab_for }
 
 with test_tabs
 

@@ -3,7 +3,7 @@ import random
 import test_tabs { css, wait }
 import ./geometry/dial { Tool }
 import ./geometry/plane { Point }
-import ./playing { Player, pond, tab_for }
+import ./helpers/playing { Player, pond, tab_for }
 
 with test_tabs
 

@@ -4,7 +4,7 @@ import codec
 import sha256
 import test_tabs { css, open_blank_tab }
 import ./geometry/plane { Point }
-import ./playing { Player }
+import ./helpers/playing { Player }
 
 fn fish_of(water: Water) -> List<Tile> {
   pond = water.tiling().pond

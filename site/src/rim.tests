@@ -3,8 +3,9 @@ import math { tau }
 import test_tabs { wait }
 import ./geometry/dial { Tool }
 import ./geometry/plane { Point }
-import ./numerals { digits_on, pad_ink }
-import ./playing { Player, Scan }
+import ./helpers/numerals { digits_on, pad_ink }
+import ./helpers/playing { Player }
+import ./helpers/scan { Scan }
 
 with test_tabs
 

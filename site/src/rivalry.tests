@@ -1,11 +1,9 @@
 import test_tabs { css, wait }
-import ./playing { Player }
+import ./helpers/playing { Player }
 
 with test_tabs
 
 fn score(player: Player) -> Text { player.tab.texts(css(".score")).join("") }
-
-fn verdict(player: Player) -> Text { player.tab.texts(css(".catch h3")).join("") }
 
 // Returns how many questions it took.
 fn follow_the_heron(edit player: Player) -> Int {
@@ -22,7 +20,7 @@ fn follow_the_heron(edit player: Player) -> Int {
 test "following every hint ties with the heron" {
   var player = Player(:pool, 60)
   count = follow_the_heron(edit player)
-  expect verdict(player) == "You tied with the heron, at {count} each."
+  expect player.card() == "You tied with the heron, at {count} each."
   answers = player.tab.texts(css(".catch dd"))
   expect answers[0] == answers[1]
   expect score(player) == "Against the heron: 0 won, 1 tied, 0 lost. Best here: {count}."
@@ -31,7 +29,7 @@ test "following every hint ties with the heron" {
 test "a slow catch loses, and catching the same fish again doesn't mend the score" {
   player = Player(:pool, 9)
   for tile in [0, 1, 2, 3, 4, 5, 6, 7, 9] { player.click(tile) }
-  expect verdict(player).starts_with("The heron wins")
+  expect player.card().starts_with("The heron wins")
   expect player.tab.texts(css(".catch dd:first-of-type b")).join(" ") == "2 1 2 3 3 3 3 2 0"
   expect score(player) == "Against the heron: 0 won, 0 tied, 1 lost. Best here: 9."
 
@@ -45,7 +43,7 @@ test "two tabs have their own hunts, and share one score" {
   one.click(0)
   other.click(3)
   one.click(9)
-  expect verdict(one).starts_with("You beat the heron")
+  expect one.card().starts_with("You beat the heron")
   expect score(one) == "Against the heron: 2 won, 0 tied, 0 lost. Best here: 2."
   expect score(other) == "Against the heron: 2 won, 0 tied, 0 lost. Best here: 1."
 }

@@ -1,10 +1,8 @@
 // The code counts tiles from 0, and the page from 1.
 import test_tabs { css, open_blank_tab, wait }
-import ./playing { Player }
+import ./helpers/playing { Player }
 
 with test_tabs
-
-fn card(player: Player) -> Text { player.tab.texts(css(".catch h3")).join("") }
 
 // Run 7, once its first eleven tiles have been asked. The best is from an earlier run.
 fn down_to_one() -> Player {
@@ -35,7 +33,7 @@ test "the fish gets away when the purse is empty, and nothing more can be asked"
   player.tab.reload()
   wait(100ms)
   expect player.headline() == "The fish got away" and player.clues().size == 12
-  expect card(player) == "You caught 0 fish. Your best is 0."
+  expect player.card() == "You caught 0 fish. Your best is 0."
   expect player.lit_tiles(85) == [56, 57, 58, 59, 60]
   expect player.shows_fish(59) and player.is_line_between(glide[1], glide[2])
 }
@@ -49,7 +47,7 @@ test "a catch with the last question saves the run" {
 test "an ended run can be shared, stays ended at its link, and is replaced without a yes" {
   player = down_to_one()
   player.ask(11)
-  expect card(player) == "You caught 0 fish. Your best is 5."
+  expect player.card() == "You caught 0 fish. Your best is 5."
   player.tab.click("Challenge a friend")
   copied = player.tab.copied() else ""
   expect copied.starts_with("I caught 0 fish in this run. Can you do better? http")

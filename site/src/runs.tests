@@ -1,6 +1,6 @@
 // The code counts tiles from 0, and the page from 1.
 import test_tabs { css, open_blank_tab, wait }
-import ./playing { Player }
+import ./helpers/playing { Player }
 
 with test_tabs
 

@@ -1,10 +1,10 @@
 // Several tabs share the run, and the browser may not always save it. The code counts tiles from 0,
 // and the page from 1.
 import test_tabs { wait }
+import ./helpers/playing { Player }
+import ./helpers/stand_ins { come_back, save_unheard }
 import ./ledger { Ledger }
-import ./playing { Player }
 import ./runbook { Runbook }
-import ./stand_ins { come_back, save_unheard }
 
 with test_tabs
 

@@ -3,9 +3,9 @@
 import clock { FakeClock }
 import test_tabs { css, open_blank_tab, wait }
 import time
-import ./playing { Player, pond }
+import ./helpers/playing { Player, pond }
+import ./helpers/stand_ins { save_unheard }
 import ./runbook { Runbook }
-import ./stand_ins { save_unheard }
 
 with test_tabs
 
@@ -36,10 +36,9 @@ fn in_todays_run() -> Player {
   player
 }
 
-// Asks the first twelve tiles, which empties the purse of 270301.
 fn Player.lose(self) {
   @tab.set_reduced_motion(true)
-  for tile in 0..12 { @ask(tile) }
+  @empty_purse()
   expect @has_lost()
 }
 

@@ -1,7 +1,7 @@
 import random
 import test_tabs { wait }
 import ./geometry/plane
-import ./playing { Player, pond }
+import ./helpers/playing { Player, pond }
 
 with test_tabs
 

@@ -1,47 +1,24 @@
-// Ways for a page test to handle the canvas. Points are in the disk, from -1 to 1 each way.
+// Ways for a page test to play, and to read the page back. Points are in the disk, from -1 to 1.
+// Every test counts tiles from 0, as the code does, and the page's words count them from 1.
 import json
-import test_tabs { BrowserTab, TestColor, css, open_blank_tab, open_tab, wait }
-import ./geometry/camera { Camera }
-import ./geometry/dial { Dial, Tool }
-import ./geometry/plane { Point }
-import ./geometry/tiling { Tiling }
-import ./geometry/waters { Water }
-import ./puzzle { Puzzle }
-import ./round { Progress }
-import ./rules/pond { Tile }
+import test_tabs { BrowserTab, css, open_blank_tab, wait }
+import ../geometry/camera { Camera }
+import ../geometry/dial { Tool }
+import ../geometry/plane { Point }
+import ../geometry/tiling { Tiling }
+import ../geometry/waters { Water }
+import ../puzzle { Puzzle }
+import ../round { Progress }
+import ../rules/pond { Tile }
+import ./scan { Look, Scan }
 
 pub fn pond() -> Text { css("#pond") }
-
-pub type Look = lit | dark | moss | other
-
-// This measures the canvas once, for a test that reads many of its pixels.
-pub data Scan { tab: BrowserTab, dial: Dial }
-
-pub fn Scan.new(tab: BrowserTab) -> Scan {
-  Scan { tab, dial: Dial { width: tab.bounding_box(pond()).width } }
-}
-
-pub fn Scan.in_pixels(self, point: Point) -> Point { point * @dial.radius() + @dial.width / 2.0 }
-
-pub fn Scan.color_at(self, point: Point) -> TestColor {
-  pixels = @in_pixels(point)
-  @tab.color_at(pond(), pixels.x, pixels.y)
-}
-
-pub fn Scan.look_at(self, point: Point) -> Look { look_of(@color_at(point)) }
-
-fn look_of(color: TestColor) -> Look {
-  if color.g > 150 and color.b > 130 and color.g > color.r + 50 { return :lit }
-
-  // The gaps between the tiles are darker still.
-  if 45 < color.b < 125 and color.b > color.g and color.g > color.r { return :dark }
-  if color.g < 90 and color.g > color.b and color.g > color.r { return :moss }
-  :other
-}
 
 // A tab, with a camera of the test's own that's moved as the page's should be. So if a tile isn't
 // where this expects it, the page has lost track of it.
 pub data Player { tab: BrowserTab, tiling: Tiling, camera: Camera }
+
+// ---- Opening the page
 
 // Goes to an address, which has to show this pond. Without a tab, it opens a new one.
 pub fn Player.at(water: Water, address: Str, tab: BrowserTab? = none) -> Player {
@@ -52,8 +29,7 @@ pub fn Player.at(water: Water, address: Str, tab: BrowserTab? = none) -> Player 
   watching(opened, water)
 }
 
-// Goes to the first puzzle whose fish is under this tile. With `asked`, the tab has that hunt
-// saved.
+// Goes to the first puzzle whose fish is under this tile. `asked` is saved as its questions so far.
 pub fn Player.new(
   water: Water,
   fish: Tile,
@@ -100,6 +76,8 @@ fn number_for(water: Water, fish: Tile) -> Int {
   number
 }
 
+// ---- Where things are
+
 pub fn Player.sees(self, tile: Tile) -> Point { @camera.sees(@tiling, tile) }
 
 // Where a point is seen, given where it is from the tile's center.
@@ -109,6 +87,14 @@ pub fn Player.on_tile(self, tile: Tile, point: Point) -> Point {
 
 // Pixels from the canvas's corner.
 fn Player.in_pixels(self, point: Point) -> Point { Scan(@tab).in_pixels(point) }
+
+// A spot is in pixels from the window's corner.
+pub fn Player.middle_of(self, target: Str) -> Point {
+  box = @tab.bounding_box(target)
+  Point { x: box.x + box.width / 2.0, y: box.y + box.height / 2.0 }
+}
+
+// ---- What the player does
 
 pub fn Player.point_at(self, point: Point) {
   pixels = @in_pixels(point)
@@ -154,6 +140,19 @@ pub fn Player.click(self, tile: Tile) {
   wait(50ms)
 }
 
+// Asks by key, which works however small the tile is.
+pub fn Player.ask(self, tile: Tile) {
+  @hover(tile)
+  @tab.press("a")
+  wait(50ms)
+}
+
+// Asks the first twelve tiles, which loses the first fish of run 7 or of run 270301.
+pub fn Player.empty_purse(self) {
+  for tile in 0..12 { @ask(tile) }
+  expect @headline() == "The fish got away"
+}
+
 // The pause before letting go keeps the drag from being a flick.
 pub fn Player.drag(edit self, start: Point, end: Point) {
   @put_down(:mouse, start)
@@ -189,6 +188,47 @@ pub fn Player.go_to_clue(edit self, row: Int, tile: Tile) {
   @arrive_at(tile)
 }
 
+// ---- What the page says
+
+pub fn Player.headline(self) -> Text { @tab.texts(css(".standing h2")).join("") }
+
+pub fn Player.news(self) -> Text { @tab.texts(css(".standing p")).join(" ") }
+
+pub fn Player.clues(self) -> List<Text> { @tab.texts(css(".clue")) }
+
+// The purse, the fish caught and the best.
+pub fn Player.figures(self) -> Text { @tab.texts(css(".purse dd")).join(" ") }
+
+pub fn Player.run_name(self) -> Text { @tab.texts(css(".purse p")).join("") }
+
+pub fn Player.card(self) -> Text { @tab.texts(css(".catch h3")).join("") }
+
+pub fn Player.route_words(self) -> Text { @tab.texts(css(".route")).join("") }
+
+// The title of the dialog that's open. One that had no title would give "", and not none.
+pub fn Player.dialog(self) -> Text? {
+  if @tab.count(css("dialog")) == 0 { none } else { @tab.texts(css("dialog h2")).join("") }
+}
+
+// The tile that the page says is in the middle.
+pub fn Player.middle(self) -> Tile {
+  number = @tab.name_of(pond()).words().list().filter_map(word => word.to_int()).first()
+  (number else panic("the canvas's label names a tile")) - 1
+}
+
+// The tiles that come to the middle during this time.
+pub fn Player.passes_through(self, time: Duration) -> List<Tile> {
+  var passed = List<Tile>()
+  for _ in 0..time.ms() / 100 {
+    if passed.last() != @middle() { passed.push(@middle()) }
+    wait(100ms)
+  }
+
+  passed
+}
+
+// ---- What the canvases show
+
 // This looks a little to one side of the center, where a number may be.
 pub fn Player.look_at(self, tile: Tile) -> Look {
   Scan(@tab).look_at(@on_tile(tile, plane.outward(0.31, 0.45)))
@@ -196,20 +236,14 @@ pub fn Player.look_at(self, tile: Tile) -> Look {
 
 // The routes cross the middle tile, so this goes by most of the points around its center.
 pub fn Player.is_middle_lit(self) -> Bool {
-  List.filled_by(7, at => Scan(@tab).look_at(plane.outward(0.31, F64(at)))).count(it => it == :lit)
-    >= 4
+  scan = Scan(@tab)
+  List.filled_by(7, at => scan.look_at(plane.outward(0.31, F64(at)))).count(it => it == :lit) >= 4
 }
 
 // The tiles that are drawn lit, of the first `count`.
 pub fn Player.lit_tiles(self, count: Int) -> List<Tile> {
   List.filled_by(count, tile => tile).filter(tile => @look_at(tile) == :lit)
 }
-
-pub fn Player.headline(self) -> Text { @tab.texts(css(".standing h2")).join("") }
-
-pub fn Player.news(self) -> Text { @tab.texts(css(".standing p")).join(" ") }
-
-pub fn Player.clues(self) -> List<Text> { @tab.texts(css(".clue")) }
 
 // Lines and pads are pale or warm, so they have far more red in them than the water does.
 pub fn Player.is_marked(self, seen: Point) -> Bool { Scan(@tab).color_at(seen).r > 90 }
@@ -230,47 +264,4 @@ pub fn Player.shows_fish(self, tile: Tile) -> Bool {
     color = @tab.color_at(css("#surface"), pixels.x, pixels.y)
     color.r > 240 and color.b < 150 and color.a > 240
   })
-}
-
-pub fn Player.route_words(self) -> Text { @tab.texts(css(".route")).join("") }
-
-// The tile that the page says is in the middle.
-pub fn Player.middle(self) -> Tile {
-  number = @tab.name_of(pond()).words().list().filter_map(word => word.to_int()).first()
-  (number else panic("the canvas's label names a tile")) - 1
-}
-
-// The tiles that come to the middle during this time.
-pub fn Player.passes_through(self, time: Duration) -> List<Tile> {
-  var passed = List<Tile>()
-  for _ in 0..time.ms() / 100 {
-    if passed.last() != @middle() { passed.push(@middle()) }
-    wait(100ms)
-  }
-
-  passed
-}
-
-// The purse, the fish caught and the best.
-pub fn Player.figures(self) -> Text { @tab.texts(css(".purse dd")).join(" ") }
-
-pub fn Player.run_name(self) -> Text { @tab.texts(css(".purse p")).join("") }
-
-// Asks by key, which works however small the tile is.
-pub fn Player.ask(self, tile: Tile) {
-  @hover(tile)
-  @tab.press("a")
-  wait(50ms)
-}
-
-// A spot is in pixels from the window's corner.
-pub fn Player.middle_of(self, target: Str) -> Point {
-  box = @tab.bounding_box(target)
-  Point { x: box.x + box.width / 2.0, y: box.y + box.height / 2.0 }
-}
-
-// The title of the dialog that's open. It's none only if there's no dialog, with a title or
-// without.
-pub fn Player.dialog(self) -> Text? {
-  if @tab.count(css("dialog")) == 0 { none } else { @tab.texts(css("dialog h2")).join("") }
 }

@@ -2,7 +2,7 @@
 import json
 import test_tabs { css }
 import ./playing { Player }
-import ./runbook { Runbook }
+import ../runbook { Runbook }
 
 // Back may bring a page out of the browser's cache, with whatever it had in memory. It then hears
 // of what later pages in its tab have saved, which here is `save` under `key`.

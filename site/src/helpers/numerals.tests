@@ -1,8 +1,8 @@
 // Reads a number off the canvas. The font is the machine's own, so each digit is taken to be
 // whichever of these rough shapes it's most like.
 import test_tabs { TestColor }
-import ./geometry/plane { Point }
-import ./playing { Scan }
+import ../geometry/plane { Point }
+import ./scan { Scan }
 
 pub const pad_ink = TestColor { r: 26, g: 16, b: 48 }
 pub const bead_ink = TestColor { r: 58, g: 37, b: 0 }
