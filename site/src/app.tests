@@ -1,6 +1,6 @@
-import test_tabs { wait }
+// The page as a whole: a hunt from its first question to its catch.
+import test_tabs { open_tab }
 import ./geometry/plane { Point }
-import ./helpers/numerals { digits_on, pad_ink }
 import ./helpers/playing { Player, pond }
 import ./helpers/scan { Scan }
 
@@ -10,20 +10,6 @@ test "the pond fills the canvas with lit tiles" {
   tab = Player.at(:pond, "/").tab
   expect Scan(tab).look_at(Point { x: 0.1, y: 0.1 }) == :lit
   expect tab.color_at(pond(), 2.0, 2.0).a == 0
-}
-
-test "dragging brings the bank into view, and stops at the shore" {
-  var player = Player.at(:pond, "/")
-  for _ in 0..6 { player.drag(Point { x: 0.8 }, Point { x: -0.8 }) }
-  expect Scan(player.tab).look_at(Point { x: 0.15, y: 0.25 }) == :moss
-  expect Scan(player.tab).look_at(Point { x: -0.25 }) == :lit
-}
-
-test "the wheel slides the water too" {
-  tab = Player.at(:pond, "/").tab
-  for _ in 0..12 { tab.scroll_by(pond(), 200.0, 0.0) }
-  wait(50ms)
-  expect Scan(tab).look_at(Point { x: 0.15, y: 0.25 }) == :moss
 }
 
 // Tile 0 is in the middle. In the pool, tiles 1 to 7 surround it, 8 to 28 surround those, and 29 to
@@ -86,62 +72,6 @@ test "tiles keep their clues and their light when the water slides" {
   expect player.news() == "Colder. The fish is 2 steps from tile 3."
 }
 
-test "asking a tile twice counts once" {
-  player = Player(:pool, 9)
-  player.click(3)
-  player.click(3)
-  expect player.clues().size == 1
-}
-
-test "neither a drag, a right click nor an interrupted touch asks anything" {
-  var player = Player(:pool, 9)
-  player.drag(Point { x: 0.1 }, Point { x: 0.2 })
-  player.tab.right_click(pond())
-  player.put_down(:finger, Point { x: -0.22, y: -0.22 })
-  player.tab.cancel_touch()
-  expect player.clues().is_empty()
-  player.tab.tap(pond())
-  expect player.clues().size == 1
-}
-
-test "a clue in the list leads back to its tile, and a click on the way asks nothing" {
-  var player = Player(:pool, 9)
-  player.click(20)
-  player.tab.click("Go to tile 21, which said 4 steps")
-  wait(200ms)
-  player.click(0)
-  player.arrive_at(20)
-  expect player.clues().size == 1
-  expect Scan(player.tab).look_at(Point { x: 0.2 }) == :other
-}
-
-test "a tile that's too small to hit is brought closer, and can then be asked" {
-  var player = Player(:lake, 700)
-  player.click(700)
-  expect player.clues().is_empty()
-  player.arrive_at(700)
-  player.click(700)
-  expect player.headline() == "Caught in 1 question"
-}
-
-test "lamps on the rim point to lit tiles that are too far off to see" {
-  var player = Player(:lake, 700)
-  player.click(1)
-  player.click(9)
-  beside_fish = player.sees(700) * 1.02
-  expect Scan(player.tab).look_at(beside_fish) == :lit
-  expect Scan(player.tab).look_at(-beside_fish) != :lit
-}
-
-test "Show lit tiles goes to the middle of them" {
-  var player = Player(:pool, 20)
-  player.click(19)
-  player.tab.click("Show lit tiles")
-  player.arrive_at(19)
-  expect player.lit_tiles(29).has(20)
-  expect Scan(player.tab).look_at(Point { x: 0.1, y: 0.1 }) == :other
-}
-
 test "the sound stays off after a reload" {
   tab = Player.at(:pond, "/").tab
   expect tab.attribute("Sound", "aria-pressed") == "true"
@@ -150,9 +80,9 @@ test "the sound stays off after a reload" {
   expect tab.attribute("Sound", "aria-pressed") == "false"
 }
 
-test "a tile's pad has its answer written on it" {
-  (fish, steps) = each((1, "1"), (9, "2"))
-  player = Player(:pool, fish)
-  player.click(0)
-  expect digits_on(Scan(player.tab), plane.origin, 0.2, pad_ink) == steps
+test "the page survives being poked at random" {
+  set_time_limit(120s)
+  tab = open_tab("/?pond=pool&fish=1")
+  tab.set_frame_rate(5)
+  tab.run_random_steps(60)
 }

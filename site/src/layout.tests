@@ -1,4 +1,4 @@
-import test_tabs { BoundingBox, css, open_blank_tab, open_tab, wait }
+import test_tabs { BoundingBox, css, open_blank_tab, wait }
 import ./helpers/playing { Player, pond }
 
 with test_tabs
@@ -81,11 +81,4 @@ test "a pond that opens just 300 pixels wide is drawn where its tiles are" {
   player.click(0)
   player.click(1)
   expect player.lit_tiles(29) == [8, 9, 10, 11]
-}
-
-test "the page survives being poked at random" {
-  set_time_limit(120s)
-  tab = open_tab("/?pond=pool&fish=1")
-  tab.set_frame_rate(5)
-  tab.run_random_steps(60)
 }

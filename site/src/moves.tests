@@ -1,8 +1,35 @@
+// Asking a tile, and going to one. rivalry.tests follows the heron's hints.
 import test_tabs { wait }
+import ./geometry/plane { Point }
 import ./geometry/waters { Water }
 import ./helpers/playing { Player }
+import ./helpers/scan { Scan }
 
 with test_tabs
+
+test "asking a tile twice counts once" {
+  player = Player(:pool, 9)
+  player.click(3)
+  player.click(3)
+  expect player.clues().size == 1
+}
+
+test "a clue in the list leads back to its tile" {
+  player = Player(:pool, 9)
+  player.click(20)
+  player.tab.click("Go to tile 21, which said 4 steps")
+  wait(2s)
+  expect player.middle() == 20 and player.clues().size == 1
+}
+
+test "Show lit tiles goes to the middle of them" {
+  var player = Player(:pool, 20)
+  player.click(19)
+  player.tab.click("Show lit tiles")
+  player.arrive_at(19)
+  expect player.lit_tiles(29).has(20)
+  expect Scan(player.tab).look_at(Point { x: 0.1, y: 0.1 }) == :other
+}
 
 // The view goes straight to each tile, which saves painting the glides.
 fn open_still(water: Water, number: Int) -> Player {

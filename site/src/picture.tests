@@ -174,6 +174,13 @@ fn is_stream_between(scan: Scan, start: Point, end: Point) -> Bool {
   reds[1..4].any(red => red > max(reds[0], reds[4]) + 30)
 }
 
+test "a tile's pad has its answer written on it" {
+  (fish, steps) = each((1, "1"), (9, "2"))
+  player = Player(:pool, fish)
+  player.click(0)
+  expect digits_on(Scan(player.tab), plane.origin, 0.2, pad_ink) == steps
+}
+
 // From the lake's last tile, these are 1 to 12 steps away, which is as far as any pond goes.
 const last_tile = 1624
 const ever_further: List<Tile> = [616, 231, 84, 28, 7, 0, 2, 12, 40, 114, 308, 816]

@@ -1,11 +1,14 @@
-// Presses that aren't questions. The code counts tiles from 0, and the page from 1.
+// Presses that ask nothing, in the order that presses.stet gives the reasons.
 import random
 import test_tabs { css, wait }
 import ./geometry/dial { Tool }
 import ./geometry/plane { Point }
 import ./helpers/playing { Player, pond, tab_for }
+import ./helpers/scan { Scan }
 
 with test_tabs
+
+// ---- The rest of a double press on a dialog
 
 fn Player.press_twice(self, tool: Tool, spot: Point) {
   @press_spot(tool, spot)
@@ -179,6 +182,94 @@ test "straight after a double click on a dialog, the keys work, and so does a cl
   expect player.clues().size == 2 and player.clues()[1].contains(" at tile 5 ")
 }
 
+// ---- Presses that aren't taps
+
+test "neither a drag, a right click nor an interrupted touch asks anything" {
+  var player = Player(:pool, 9)
+  player.drag(Point { x: 0.1 }, Point { x: 0.2 })
+  player.tab.right_click(pond())
+  player.put_down(:finger, Point { x: -0.22, y: -0.22 })
+  player.tab.cancel_touch()
+  expect player.clues().is_empty()
+  player.tab.tap(pond())
+  expect player.clues().size == 1
+}
+
+// ---- Taps on a blank pond
+
+// This leaves the canvases' pixels alone, so test/graphics_reset.mjs sees to the picture.
+fn tell_canvases(player: Player, event: Str) {
+  for canvas in [pond(), css("#surface")] { player.tab.fire_event(canvas, event) }
+}
+
+test "a tap asks nothing while the browser has taken the canvases away" {
+  player = Player.at(:pool, "/?run=7", tab: tab_for(:finger))
+  player.tab.tap(pond())
+  wait(3s)
+  spot = player.middle_of(pond()) + Point { x: 83.0 }
+  tell_canvases(player, "contextlost")
+  player.press_spot(:finger, spot)
+  expect player.clues() == ["3 Warm at tile 1 paid 56 left"] and player.figures() == "11 0 0"
+
+  tell_canvases(player, "contextrestored")
+  wait(1s)
+  player.press_spot(:finger, spot)
+  expect player.clues()[1] == "4 Mild at tile 2 paid 29 left" and player.figures() == "10 0 0"
+}
+
+// Moment 0 is before the press lands, 1 is while it's down, and 2 is after it has lifted.
+test "a press asks just when both canvases are there as it lands and as it lifts" {
+  set_time_limit(120s)
+  tool = each(Tool.all)
+  player = Player.at(:lake, "/?pond=lake&fish=7", tab: tab_for(tool))
+  player.tab.set_reduced_motion(true)
+  var asked = 0
+  for canvas in [pond(), css("#surface")] {
+    for lost_at in 0..3 {
+      for back_at in lost_at..3 {
+        for moment in 0..3 {
+          if moment == lost_at { player.tab.fire_event(canvas, "contextlost") }
+          if moment == back_at { player.tab.fire_event(canvas, "contextrestored") }
+          match moment {
+            0 => player.put_down(tool, player.sees(asked))
+            1 => player.lift(tool)
+            else => wait(1s)
+          }
+        }
+
+        if lost_at == back_at { asked += 1 }
+        expect (lost_at, back_at, player.clues().size) == (lost_at, back_at, asked)
+      }
+    }
+  }
+}
+
+test "the pond isn't asked until the last canvas is back" {
+  (first, last) = each((pond(), css("#surface")), (css("#surface"), pond()))
+  player = Player.at(:pool, "/?run=7")
+  tell_canvases(player, "contextlost")
+  player.tab.fire_event(first, "contextrestored")
+  player.click(0)
+  expect player.clues().is_empty()
+  player.tab.fire_event(last, "contextrestored")
+  player.click(0)
+  expect player.clues().size == 1
+}
+
+// ---- Pinches
+
+test "two fingers ask nothing, and one that's on a small tile only brings it closer" {
+  player = Player(:pond, 9)
+  player.put_down(:finger, Point { x: -0.22, y: -0.22 })
+  player.put_down(:finger, Point { x: 0.21, y: 0.07 }, finger: 2)
+  player.lift(:finger)
+  player.lift(:finger, finger: 2)
+
+  player.press(:finger, player.sees(100))
+  wait(2s)
+  expect player.clues().is_empty() and player.middle() == 100
+}
+
 // `across` is the share of the target's width that's to the left of the finger.
 fn Player.rest_finger_on(self, target: Str, finger: Int, across: F64 = 0.5) {
   box = @tab.bounding_box(target)
@@ -245,4 +336,68 @@ test "a touch on the pond asks just when no other finger was on the page during 
     wait(Duration.from_ms(generator.below(500)))
     expect player.clues().size == asked
   }
+}
+
+// ---- Double taps, and taps on moving water
+
+// With no glide to wait for, the second tap lands on a view that the first has already moved. At
+// this spot it finds another tile, which is just large enough to ask.
+test "a double tap on a small tile asks nothing, even for someone who prefers stillness" {
+  player = Player(:marsh, 9)
+  player.tab.resize(390, 800)
+  player.tab.set_reduced_motion(true)
+  wait(100ms)
+  small = Point { x: 0.417, y: -0.7 }
+  for _ in 0..2 {
+    player.press(:finger, small)
+    wait(150ms)
+  }
+
+  expect player.clues().is_empty() and player.middle() != 0
+
+  // A tap in the same place a little later is meant.
+  wait(1s)
+  player.press(:finger, small)
+  expect player.clues().size == 1
+}
+
+test "a flick coasts, and the press that stops it asks nothing" {
+  player = Player(:lake, 9)
+  player.flick(Point { x: 0.2 })
+  expect player.middle() == 0
+  wait(300ms)
+  player.tab.click(pond())
+  stopped_at = player.middle()
+  expect stopped_at != 0 and player.passes_through(1s) == [stopped_at]
+  expect player.clues().is_empty()
+}
+
+test "a click on the way to a clue's tile asks nothing, and the glide goes on" {
+  var player = Player(:pool, 9)
+  player.click(20)
+  player.tab.click("Go to tile 21, which said 4 steps")
+  wait(200ms)
+  player.click(0)
+  player.arrive_at(20)
+  expect player.clues().size == 1
+  expect Scan(player.tab).look_at(Point { x: 0.2 }) == :other
+}
+
+// ---- Taps that mean something else
+
+test "a click on the bank says so, and costs nothing" {
+  var player = Player(:pool, 9)
+  player.drag(Point { x: 0.8 }, Point { x: -0.5 })
+  player.press(:mouse, Point { x: 0.7 })
+  expect player.tab.is_visible("That's the bank. The fish stays in the water.")
+  expect player.clues().is_empty()
+}
+
+test "a tile that's too small to hit is brought closer, and can then be asked" {
+  var player = Player(:lake, 700)
+  player.click(700)
+  expect player.clues().is_empty()
+  player.arrive_at(700)
+  player.click(700)
+  expect player.headline() == "Caught in 1 question"
 }

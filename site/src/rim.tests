@@ -1,4 +1,4 @@
-// The clues on the rim, as they're painted and as they're tapped.
+// The lamps and the clues on the rim, as they're painted and as they're tapped.
 import math { tau }
 import test_tabs { wait }
 import ./geometry/dial { Tool }
@@ -8,6 +8,31 @@ import ./helpers/playing { Player }
 import ./helpers/scan { Scan }
 
 with test_tabs
+
+test "lamps on the rim point to lit tiles that are too far off to see" {
+  var player = Player(:lake, 700)
+  player.click(1)
+  player.click(9)
+  beside_fish = player.sees(700) * 1.02
+  expect Scan(player.tab).look_at(beside_fish) == :lit
+  expect Scan(player.tab).look_at(-beside_fish) != :lit
+}
+
+test "a tap on a lamp goes to the tile that it points to" {
+  var player = Player(:lake, 700)
+  player.click(0)
+  player.press(:mouse, player.sees(1200) * (1.02 / player.sees(1200).length()))
+  wait(2s)
+  expect player.middle() == 1200 and player.clues().size == 1
+}
+
+test "a far-off clue is shown on the rim, in its own direction" {
+  player = Player(:pond, 0)
+  on_rim = player.sees(100) * (1.038 / player.sees(100).length()) + Point { y: 0.02 }
+  expect not player.is_marked(on_rim)
+  player.click(100)
+  expect player.is_marked(on_rim) and not player.is_marked(-on_rim)
+}
 
 // From the heron's hint, these three clues lie within a degree and a half. Their tiles are listed
 // from left to right.
