@@ -1,4 +1,3 @@
-// The code counts tiles from 0, and the page from 1.
 import test_tabs { css, wait }
 import ./helpers/playing { Player }
 

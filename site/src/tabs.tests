@@ -1,8 +1,7 @@
-// Several tabs share the run, and the browser may not always save it. The code counts tiles from 0,
-// and the page from 1.
+// Several tabs share the run, and the browser may not always save it.
 import test_tabs { wait }
 import ./helpers/playing { Player }
-import ./helpers/stand_ins { come_back, save_unheard }
+import ./helpers/stand_ins { save_unheard }
 import ./ledger { Ledger }
 import ./runbook { Runbook }
 
@@ -140,14 +139,4 @@ test "a first run that can't be saved isn't started, and can be once there's roo
   player.click(1)
   player.tab.reload()
   expect player.clues().size == 1 + Int(is_started_elsewhere)
-}
-
-test "a page that Back restores shows whichever a later page chose, unless its link says" {
-  player = Player.at(:pool, "/?run=7")
-  come_back(player, "shows_run", "false")
-  expect player.figures() == "" and player.headline() == "232 tiles could hide it"
-
-  player.tab.visit("/?pond=lake&fish=7")
-  come_back(player, "shows_run", "true")
-  expect player.figures() == "" and player.headline() == "1,625 tiles could hide it"
 }

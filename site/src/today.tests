@@ -1,5 +1,4 @@
-// The code counts tiles from 0, and the page from 1. Unless a test has a clock of its own, it
-// starts at 09:00 UTC on 1 March 2027.
+// Today's run. Unless a test has a clock of its own, it starts at 09:00 UTC on 1 March 2027.
 import clock { FakeClock }
 import test_tabs { css, open_blank_tab, wait }
 import time
