@@ -38,29 +38,29 @@ fn open_still(water: Water, number: Int) -> Player {
   player
 }
 
-// Presses the button, and returns the tile that comes to the middle, as the page numbers it.
-fn show_lit(player: Player) -> Int {
+// Presses the button, and returns the tile that comes to the middle.
+fn show_lit(player: Player) -> Tile {
   player.tab.click("Show lit tiles")
   wait(200ms)
-  player.middle() + 1
+  player.middle()
 }
 
 test "Show lit tiles goes to one of them when they're all far from their balance point" {
   player = open_still(:lake, 7)
   player.click(0)
-  expect show_lit(player) == 618 and player.is_middle_lit()
+  expect show_lit(player) == 617 and player.is_middle_lit()
   expect player.clues() == ["6 Cool at tile 1 1,008 left"]
 }
 
 test "it leaves the balance point if they're three steps off, and stays if one is two" {
   player = open_still(:pool, 7)
   player.click(0)
-  expect show_lit(player) == 30
+  expect show_lit(player) == 29
   player.tab.press("c")
   wait(200ms)
   player.click(1)
   expect player.clues() == ["3 Warm at tile 1 56 left", "4 Mild at tile 2 29 left"]
-  expect show_lit(player) == 5 and not player.is_middle_lit()
+  expect show_lit(player) == 4 and not player.is_middle_lit()
 }
 
 test "the L key does the same, wherever the view is" {
@@ -72,6 +72,6 @@ test "the L key does the same, wherever the view is" {
     wait(200ms)
     player.tab.press("l")
     wait(200ms)
-    expect player.middle() + 1 == 277
+    expect player.middle() == 276
   }
 }
