@@ -52,7 +52,7 @@ view Bar(outcome: Outcome, tallest: Int) {
     <small>"{outcome.left}"</small>
     <div
       style.height="{3.0 * F64(outcome.left) / F64(tallest)}rem"
-      style.background-color={heat_of(outcome.steps).color}
+      style.background-color="{heat_of(outcome.steps).color}"
     ></div>
     <b>"{outcome.steps}"</b>
   </li>

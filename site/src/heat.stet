@@ -1,16 +1,16 @@
 // How an answer feels, in a word and a color.
+import colors { Color, rgb }
 
-// The chart, the lists and the pond all take their colors from here. A pad on the pond has an edge,
-// which is its color with 14% less lightness.
-pub table Heat | word: Str  | color: Literal      | edge: Literal {
-  caught       | "Caught"   | "hsl(44 100% 62%)"  | "hsl(44 100% 48%)"
-  scalding     | "Scalding" | "hsl(4 96% 64%)"    | "hsl(4 96% 50%)"
-  hot          | "Hot"      | "hsl(20 98% 64%)"   | "hsl(20 98% 50%)"
-  warm         | "Warm"     | "hsl(350 85% 76%)"  | "hsl(350 85% 62%)"
-  mild         | "Mild"     | "hsl(318 62% 75%)"  | "hsl(318 62% 61%)"
-  cool         | "Cool"     | "hsl(268 72% 77%)"  | "hsl(268 72% 63%)"
-  cold         | "Cold"     | "hsl(230 92% 77%)"  | "hsl(230 92% 63%)"
-  freezing     | "Freezing" | "hsl(222 100% 91%)" | "hsl(222 100% 77%)"
+// The chart, the lists and the pond all take their colors from here. `edge` outlines a lily pad.
+pub table Heat | word: Str  | color: Color       | edge: Color {
+  caught       | "Caught"   | rgb(255, 203, 61)  | rgb(245, 180, 0)
+  scalding     | "Scalding" | rgb(251, 87, 75)   | rgb(250, 21, 5)
+  hot          | "Hot"      | rgb(253, 133, 73)  | rgb(252, 86, 3)
+  warm         | "Warm"     | rgb(246, 142, 159) | rgb(240, 76, 103)
+  mild         | "Mild"     | rgb(231, 152, 207) | rgb(217, 94, 180)
+  cool         | "Cool"     | rgb(194, 154, 239) | rgb(156, 93, 229)
+  cold         | "Cold"     | rgb(142, 160, 250) | rgb(74, 103, 247)
+  freezing     | "Freezing" | rgb(209, 223, 255) | rgb(138, 173, 255)
 }
 
 pub table heat_of(steps: Int) -> Heat {

@@ -85,5 +85,5 @@ pub view Score() {
 }
 
 pub view Pad(steps: Int) {
-  <b class="pad" style.background-color={heat_of(steps).color}>"{steps}"</b>
+  <b class="pad" style.background-color="{heat_of(steps).color}">"{steps}"</b>
 }

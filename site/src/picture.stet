@@ -85,7 +85,7 @@ fn paint(brush: Brush) {
 
 fn paint_guides(brush: Brush) {
   if aim.clue is some(clue) {
-    guides.outline_tiles(brush, game.tiling, aim.ring, heat_of(clue.steps).color)
+    guides.outline_tiles(brush, game.tiling, aim.ring, "{heat_of(clue.steps).color}")
   } else {
     guides.paint_streams(brush, game.tiling, aim.streams, game.lit_tiles.size)
   }

@@ -26,8 +26,8 @@ pub fn paint_pad(brush: Brush, pad: Circle, notch: F64, steps: Int) {
   brush.pen.arc(pad.x, pad.y, pad.radius, notch + 0.17, notch + tau - 0.17)
   brush.pen.line_to(pad.x + cleft.x, pad.y + cleft.y)
   brush.pen.close_path()
-  brush.fill(heat.color)
-  brush.stroke(heat.edge, pad.radius * 0.07)
+  brush.fill("{heat.color}")
+  brush.stroke("{heat.edge}", pad.radius * 0.07)
   if pad.radius >= legible_radius { write_number(brush, pad, steps, "#1a1030") }
 }
 

@@ -26,7 +26,7 @@ fn Ripple.strength(self, steps: Int) -> F64 {
 
 pub fn paint_ripple(brush: Brush, tiling: Tiling, ripple: Ripple) {
   outline = Outline(tiling.shape, 0.035)
-  color = heat_of(ripple.answer).color
+  color = "{heat_of(ripple.answer).color}"
   for tile, steps in ripple.steps {
     if ripple.strength(steps) == 0.0 { continue }
     spot = brush.spot(tiling.centers[tile])
