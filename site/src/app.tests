@@ -47,6 +47,25 @@ test "each answer lights just the tiles that agree with all of them" {
   ]
 }
 
+test "the hunt in README.md goes as it says" {
+  player = Player.at(:pool, "/?pond=pool&fish=7")
+  expect player.headline() == "85 tiles could hide it"
+  player.tab.click(pond())
+  expect player.news() == "The fish is 3 steps from tile 1."
+  for button in ["Ask tile 30", "Ask tile 51", "Ask tile 60"] {
+    player.tab.click("Heron's hint")
+    player.tab.click(button)
+  }
+
+  expect player.clues() == [
+    "3 Warm at tile 1 56 left",
+    "6 Cool at tile 30 21 left",
+    "5 Cool at tile 51 5 left",
+    "0 Caught at tile 60 1 left",
+  ]
+  expect player.headline() == "Caught in 4 questions" and player.card() == "The heron wins, 3 to 4."
+}
+
 test "an answer that's the same as the last is no warmer" {
   player = Player.at(:pool, "/?pond=pool&fish=7")
   player.click(0)
